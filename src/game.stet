@@ -1,0 +1,153 @@
+// The rules. A Game can only be changed by `roll`, so both players are held to them.
+import ./children { Child }
+import ./yard { Direction, Side, Square, square_count }
+
+pub const snow_per_pusher = 5
+pub const rolls_before_bell = 20
+
+// You roll first, so the ball starts one step nearer to the rival's window.
+pub const start = Square { column: 3, row: 2 }
+
+const starting_weight = 1
+const max_depth = 9
+
+pub type Depth = Int where 0 <= it <= max_depth
+type Snowfall = Int where 0 <= it <= starting_weight + square_count * max_depth
+type RollCount = Int where 0 <= it <= rolls_before_bell
+
+// What lies on one square.
+pub data Patch { snow: Depth = 0, child: Child? = none }
+pub type Ground = [Patch; square_count]
+
+pub type Ending = too_heavy | bell
+pub type Refusal = game_over | wall | pushers_in_the_way
+
+pub type Game {
+  pub readonly ground: Ground,
+  pub readonly snowfall: Snowfall,
+  pub readonly ball: Square = start,
+  pub readonly weight: Int = starting_weight,
+  pub readonly came_from: Square? = none,
+  pub readonly friends: List<Child> = [],  // in the order that they joined
+  pub readonly rolls: RollCount = 0,
+}
+  // No snow is made or lost.
+  claim @ground.sum(patch => patch.snow) + @weight == @snowfall
+  claim @weight >= starting_weight
+  claim @friends.size <= @rolls
+
+pub fn Game.new(ground: Ground) -> Game {
+  claim result.ground == ground and result.rolls == 0 and result.ending() is none
+
+  Game { ground, snowfall: ground.sum(patch => patch.snow) + starting_weight }
+}
+
+pub fn Game.patch(self, square: Square) -> Patch { @ground[square.index()] }
+
+pub fn Game.snow_on_ground(self) -> Int {
+  claim result + @weight == @snowfall
+
+  @ground.sum(patch => patch.snow)
+}
+
+// You and the rival both push, whoever is steering.
+pub fn Game.pushers(self) -> Int { 2 + @friends.size }
+
+pub fn Game.pushers_needed(self) -> Int {
+  // That many can move the ball, and one fewer can't.
+  claim (result - 1) * snow_per_pusher < @weight <= result * snow_per_pusher
+
+  @weight.ceil_div(snow_per_pusher)
+}
+
+pub fn Game.turn(self) -> Side {
+  if @rolls % 2 == 0 { :you } else { :rival }
+}
+
+// Returns none while the game goes on.
+pub fn Game.ending(self) -> Ending? {
+  claim (result == :too_heavy) == (@weight > @pushers() * snow_per_pusher)
+  claim (result is none) == (@pushers() >= @pushers_needed() and @rolls < rolls_before_bell)
+
+  if @pushers() < @pushers_needed() { return :too_heavy }
+  if @rolls == rolls_before_bell { return :bell }
+  none
+}
+
+pub fn Game.winner(self) -> Side? {
+  claim (result is none) == (@ending() is none)
+  claim if result is some(side) {
+    @ball.steps_to(side.window()) < @ball.steps_to(side.other().window())
+  }
+
+  if @ending() is none { none } else { @ball.nearer_window() }
+}
+
+// Rolls the ball one square, for whoever's turn it is.
+pub fn Game.roll(edit self, direction: Direction) {
+  claim never panics
+  claim succeeds
+    == (old @pushers() >= old @pushers_needed()
+      and old @rolls < rolls_before_bell
+      and old @ball.neighbor(direction) is not none
+      and old @ball.neighbor(direction) != old @came_from)
+  claim if fails { identical(self, old self) }
+  claim @snowfall == old @snowfall
+
+  // The ball goes one square, and the turn passes.
+  claim if succeeds {
+    @ball == old @ball.neighbor(direction)
+      and @came_from == old @ball
+      and @rolls == old @rolls + 1
+      and @turn() != old @turn()
+  }
+
+  // It gathers all that was on that square, and touches no other.
+  claim if succeeds { @weight == old @weight + (old self).patch(@ball).snow }
+  claim if succeeds {
+    @friends
+      == if (old self).patch(@ball).child is some(child) {
+        old @friends + [child]
+      } else {
+        old @friends
+      }
+  }
+
+  claim if succeeds {
+    every index in 0..square_count {
+      @ground[index] == if index == @ball.index() { Patch {} } else { (old @ground)[index] }
+    }
+  }
+
+  if @ending() is not none { fail Refusal.game_over }
+  next = @ball.neighbor(direction) else fail Refusal.wall
+  if next == @came_from { fail Refusal.pushers_in_the_way }
+
+  gathered = replace(edit @ground[next.index()], Patch {})
+  @weight += gathered.snow
+  if gathered.child is some(child) { @friends.push(child) }
+  @came_from = @ball
+  @ball = next
+  @rolls += 1
+}
+
+// The game as it would be after this roll, or none if the roll would be refused.
+pub fn Game.after(self, direction: Direction) -> Game? {
+  var next = self
+  next.roll(direction) catch _ { return none }
+  next
+}
+
+// The ball can't be trapped in a corner: only its weight or the bell stops it.
+pub proof fn enough_pushers_can_always_roll(game: Game) {
+  claim (game.ending() is none) == Direction.all.any(direction => game.after(direction) is not none)
+}
+
+// No roll is possible once the ball is too heavy, and none makes it lighter or loses a pusher.
+pub proof fn only_rolls_if_light_enough(game: Game, direction: Direction) {
+  claim if game.after(direction) is some(next) {
+    game.weight <= game.pushers() * snow_per_pusher
+      and next.weight >= game.weight
+      and next.pushers() >= game.pushers()
+  }
+}

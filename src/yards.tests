@@ -1,0 +1,31 @@
+// Helpers that set up games for the other tests.
+import ./children { Child }
+import ./game { Depth, Game, Ground, Patch }
+import ./yard { Direction, Square, square_count }
+
+// Builds a yard from rows such as "1 2ada 0 9", where a name stands on the depth before it.
+pub fn drawn(rows: [Str]) -> Game {
+  var ground: Ground = [Patch {}; square_count]
+  for row, line in rows {
+    for column, word in line.words().list() {
+      ground[Square { column, row }.index()] = Patch {
+        snow: word[..1].to_int() else panic("a square begins with its depth"),
+        child: Child.from_name(word[1..]),
+      }
+    }
+  }
+
+  Game.new(ground)
+}
+
+// Makes rolls such as "wsw", none of which may be refused.
+pub fn rolled(take game: Game, letters: Str) -> Game {
+  var next = game
+  for letter in letters.bytes {
+    direction = Direction.all.first_where(each_way => each_way.name[0] == letter)
+      else panic("not a direction")
+    next = next.after(direction) else panic("the roll was refused")
+  }
+
+  next
+}
