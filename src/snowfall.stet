@@ -1,0 +1,61 @@
+// Turns a yard number into a yard that's worth playing.
+import random
+import ./children { Child }
+import ./game { Depth, Game, Ground, Patch, rolls_before_bell, start }
+import ./rival
+import ./yard { all_squares, square_count }
+
+pub const min_drift_depth = 6
+
+const child_count = 8
+const drift_count = 5
+const ordinary_depths: [Depth; 8] = [1, 1, 1, 2, 2, 2, 2, 3]
+
+// A win that can be forced within this many rolls would be over too soon.
+const too_quick = 8
+
+// About one yard in four is kept, so this returns after a few tries.
+pub fn new_game(yard_number: Int) -> Game {
+  var rng = random.new(yard_number)
+  loop {
+    game = Game.new(scatter(edit rng))
+    if is_worth_playing(game) { return game }
+  }
+}
+
+fn scatter(edit rng: random.Rng) -> Ground {
+  var squares = all_squares().filter(square => square != start)
+  rng.shuffle(edit squares)
+  children = rng.sample(Child.all, child_count)
+
+  var ground: Ground = [Patch {}; square_count]
+  for place, square in squares {
+    is_drift = place >= squares.size - drift_count
+    snow = if is_drift {
+      min_drift_depth + rng.below(4)
+    } else {
+      ordinary_depths[rng.below(ordinary_depths.size)]
+    }
+
+    ground[square.index()] = Patch { snow, child: children.get(place) }
+  }
+
+  ground
+}
+
+// You can win against any rival, but not at once, and not without thinking ahead.
+fn is_worth_playing(game: Game) -> Bool {
+  not rival.can_force_win(game, too_quick)
+    and not wins_without_thinking(game)
+    and rival.can_force_win(game, rolls_before_bell)
+}
+
+// Whether you'd beat the rival by always making the roll that looks best right now.
+fn wins_without_thinking(opening: Game) -> Bool {
+  var game = opening
+  while rival.plan(game, if game.turn() == :you { 1 } else { rival.lookahead }) is some(plan) {
+    game = game.after(plan.direction) else panic("a planned roll is never refused")
+  }
+
+  game.winner() == :you
+}
