@@ -1,5 +1,7 @@
 // The children who may be out in the yard.
 
+pub const rival_name = "Wren"
+
 pub type Child =
   | ada
   | bo
