@@ -2,23 +2,25 @@
 
 pub const rival_name = "Wren"
 
-pub type Child =
-  | ada
-  | bo
-  | cleo
-  | dev
-  | elif
-  | finn
-  | gus
-  | hana
-  | ivo
-  | juno
-  | kofi
-  | lena
-  | milo
-  | noor
-  | otto
-  | pia
+// A greeting follows the child's name.
+pub table Child | greeting: Str {
+  ada           | "drops her skipping rope and joins the push."
+  bo            | "joins the push, with only one glove."
+  cleo          | "joins the push, and starts giving orders."
+  dev           | "puts his sandwich in his pocket and joins the push."
+  elif          | "gets up from her snow angel and joins the push."
+  finn          | "joins the push, backward, with his shoulders."
+  gus           | "was told to stay dry. He joins the push."
+  hana          | "marks her place in her book and joins the push."
+  ivo           | "has never seen snow before. He joins the push."
+  juno          | "takes a run-up and joins the push."
+  kofi          | "wipes his glasses and joins the push."
+  lena          | "says that it's babyish, and joins the push."
+  milo          | "joins the push, and does the engine noises."
+  noor          | "winds her scarf once more and joins the push."
+  otto          | "was waiting to be asked. You ask. He joins the push."
+  pia           | "is the smallest in the school. She joins the push."
+}
 
 // Every name has at most four letters, so that it fits in a square of the map.
 pub fn Child.first_name(self) -> Text { "{@name[..1].upper_ascii()}{@name[1..]}" }

@@ -1,0 +1,80 @@
+// What's said as the day goes by.
+import ./children { rival_name }
+import ./game { Game, Refusal, snow_per_pusher }
+import ./rival { Outlook }
+import ./snowfall { min_drift_depth }
+import ./view { hands, whose }
+import ./yard { Direction }
+
+pub fn opening(yard_number: Int) -> Text {
+  """
+    THE LAST SNOW DAY (yard {yard_number})
+
+    It's your last winter at this school, and there's one snowball for everybody.
+    Your class wants it outside their window. {rival_name}'s class wants it outside theirs.
+
+    {rules()}
+    """
+}
+
+pub fn rules() -> Text {
+  """
+    You and {rival_name} take turns to roll it one square, any way but straight back.
+    It gathers the snow that it rolls onto, and whoever stands there joins the push.
+    Each pusher can move {snow_per_pusher} snow. When the ball is too heavy, or the bell rings,
+    it stops for good, and the nearer window wins. Your side is above the dots.
+
+      (@) the ball   ooo the pushers   2 snow   ^8^ a deep drift   _ bare ground
+
+    Type n, e, s or w to roll, or help or quit.
+    """
+}
+
+// Tells of the roll that took the game from `before` to `after`.
+pub fn roll(before: Game, direction: Direction, after: Game) -> Text {
+  patch = before.patch(after.ball)
+  who: Text = match before.turn() {
+    :you => "You roll"
+    :rival => "{rival_name} rolls"
+  }
+
+  place: Text = if patch.snow == 0 {
+    "over bare ground"
+  } else if patch.snow >= min_drift_depth {
+    "into a drift {patch.snow} deep"
+  } else {
+    "through {patch.snow} snow"
+  }
+
+  var told = "{who} it {direction.name}, {place}. {hands(after)}."
+  if patch.child is some(child) { told += "\n  {child.first_name()} {child.greeting}" }
+  told
+}
+
+// The rival can't keep a straight face about how the game looks.
+pub table rival_mood(outlook: Outlook) -> Text? {
+  :winning => "{rival_name} is trying not to smile."
+  :losing  => "{rival_name} counts on mittened fingers, frowns, and counts again."
+  :unclear => none
+}
+
+pub table refusal(reason: Refusal) -> Str {
+  :wall               => "There's a wall that way."
+  :pushers_in_the_way => "It can't go straight back: everyone is standing there."
+  :game_over          => "The ball has stopped for good."
+}
+
+pub fn result(game: Game) -> Text {
+  (some(ending), some(winner)) = (game.ending(), game.winner()) else panic("the game isn't over")
+  why: Text = match ending {
+    :too_heavy => "You lean on it together. It creaks, and stays where it is."
+    :bell => "The bell rings. One by one, the hands come away."
+  }
+
+  verdict: Text = match winner {
+    :you => "Your class wins!"
+    :rival => "{rival_name}'s class wins."
+  }
+
+  "{why}\nIt's nearer to {whose(winner)} window. {verdict}"
+}
