@@ -54,7 +54,7 @@ fn is_worth_playing(game: Game) -> Bool {
 fn wins_without_thinking(opening: Game) -> Bool {
   var game = opening
   while rival.plan(game, if game.turn() == :you { 1 } else { rival.lookahead }) is some(plan) {
-    game = game.after(plan.direction) else panic("a planned roll is never refused")
+    game.roll(plan.direction) catch _ { panic("a planned roll is never refused") }
   }
 
   game.winner() == :you

@@ -6,6 +6,8 @@ import ./snowfall { min_drift_depth }
 import ./view { hands, whose }
 import ./yard { Direction }
 
+pub const what_to_type = "Type n, e, s or w to roll, or help or quit."
+
 pub fn opening(yard_number: Int) -> Text {
   """
     THE LAST SNOW DAY (yard {yard_number})
@@ -26,7 +28,7 @@ pub fn rules() -> Text {
 
       (@) the ball   ooo the pushers   2 snow   ^8^ a deep drift   _ bare ground
 
-    Type n, e, s or w to roll, or help or quit.
+    {what_to_type}
     """
 }
 
@@ -77,4 +79,8 @@ pub fn result(game: Game) -> Text {
   }
 
   "{why}\nIt's nearer to {whose(winner)} window. {verdict}"
+}
+
+pub fn leaving(yard_number: Int) -> Text {
+  "You go in to warm your hands. To start this yard again, use --yard {yard_number}."
 }

@@ -10,6 +10,8 @@ const window = "[_|_]"
 // All that's printed before you're asked for a roll.
 pub fn board(game: Game) -> Text { "{map(game)}\n{numbers(game)}\n\n{choices(game)}" }
 
+pub fn prompt(game: Game) -> Text { "Which way? ({hands(game)})" }
+
 pub fn hands(game: Game) -> Text { "Pushers: {game.pushers()}, needed: {game.pushers_needed()}" }
 
 pub fn whose(side: Side) -> Text {

@@ -1,0 +1,32 @@
+// What you can type at the prompt.
+import ./yard { Direction }
+
+pub type Command = roll(Direction) | help | quit
+
+// Returns none for anything that isn't a command. Case and surrounding spaces don't matter.
+pub fn parse(line: [u8]) -> Command? {
+  word = try line.utf8()
+  from_word(word.trim().lower_ascii())
+}
+
+table from_word(word: Str) -> Command? {
+  "n" or "north" or "up"   => :roll(:north)
+  "e" or "east" or "right" => :roll(:east)
+  "s" or "south" or "down" => :roll(:south)
+  "w" or "west" or "left"  => :roll(:west)
+  "h" or "help" or "?"     => :help
+  "q" or "quit"            => :quit
+  else                     => none
+}
+
+test "a direction is read by its name or its first letter" {
+  direction = each(Direction.all)
+  expect parse(direction.name) == :roll(direction)
+  expect parse(direction.name[..1]) == :roll(direction)
+}
+
+expect parse("  Left\t") == :roll(:west)
+expect parse("Q") == :quit
+expect parse("") is none
+expect parse("nn") is none
+expect parse([0xff, 'n']) is none

@@ -1,0 +1,70 @@
+// These tests run the real main on a simulated machine.
+import server/scenarios { becomes_true, run_command, start_command }
+
+fn with_game(scene: fn()) { scenarios.run(main, autostart: false, scene) }
+
+fn lines_with(output: Str, words: Str) -> List<Text> {
+  output.lines().filter(line => line.contains(words)).map(line => copy line)
+}
+
+test "a careless roll lets the rival strand the ball" with scenarios {
+  with_game(() => {
+    run = run_command("--yard 1", input: "w\ne\n")
+    expect (run.exit_code, run.stderr) == (0, "")
+    expect lines_with(run.stdout, ". Pushers") == [
+      "You roll it west, through 2 snow. Pushers: 2, needed: 1.",
+      "Wren rolls it south, through 1 snow. Pushers: 2, needed: 1.",
+      "You roll it east, through 1 snow. Pushers: 2, needed: 1.",
+      "Wren rolls it south, into a drift 7 deep. Pushers: 2, needed: 3.",
+    ]
+    expect run.stdout.contains("It's nearer to Wren's window. Wren's class wins.")
+  })
+}
+
+test "a line that isn't a roll costs no turn, and the numbers are shown again" with scenarios {
+  with_game(() => {
+    run = run_command("--yard 1", input: "w\nn\n\nsledge\nhelp\nq\nw\n")
+    expect lines_with(run.stdout, "You roll it").size == 1
+    expect lines_with(run.stdout, "It can't go straight back").size == 1
+    expect lines_with(run.stdout, "take turns to roll it").size == 2
+    expect lines_with(run.stdout, "Which way? (Pushers: 2, needed: 1)").size == 6
+  })
+}
+
+test "quitting, or the end of the input, leaves with no winner" with scenarios {
+  with_game(() => {
+    for input in ["", "quit\n", "w"] {
+      run = run_command("-y 7", input: input)
+      expect run.exit_code == 0
+      expect run.stdout.ends_with("To start this yard again, use --yard 7.\n")
+      expect not run.stdout.contains("class wins")
+    }
+  })
+}
+
+test "it answers each line as it's typed" with scenarios {
+  with_game(() => {
+    process = start_command("--yard 1")
+    expect becomes_true(1s, () => process.stdout().count("Which way?") == 1)
+    process.type_text("w\n")
+    expect becomes_true(1s, () => process.stdout().count("Which way?") == 2)
+    process.type_text("q\n")
+    expect process.wait_for_exit(1s) == 0
+  })
+}
+
+test "a random yard can be played again by its number" with scenarios {
+  with_game(() => {
+    first = run_command("", input: "w\n")
+    (_, some(rest)) = first.stdout.cut_text("(yard ") else panic("the title has no number")
+    expect run_command("--yard {rest.cut(')').0}", input: "w\n") == first
+  })
+}
+
+test "a yard has to be a number" with scenarios {
+  with_game(() => {
+    run = run_command("--yard big")
+    expect (run.exit_code, run.stdout) == (2, "")
+    expect run.stderr == "snowday: --yard has to be an integer (see --help)\n"
+  })
+}
