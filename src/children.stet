@@ -22,6 +22,26 @@ pub table Child | greeting: Str {
   pia           | "is the smallest in the school. She joins the push."
 }
 
+// This follows the child's name too.
+pub table goodbye(child: Child) -> Str {
+  :ada  => "gives her skipping rope to someone in the infants."
+  :bo   => "finds his other glove, poking out of the side of it."
+  :cleo => "draws up a rota for standing between it and the sun."
+  :dev  => "saves you half a sandwich, without saying why."
+  :elif => "moves to the coast, and writes to ask how it's doing."
+  :finn => "pats it each morning, when he thinks nobody's looking."
+  :gus  => "gets over his cold, and says that it was worth it."
+  :hana => "lends you her book, and says there's no hurry."
+  :ivo  => "keeps a piece in the freezer, behind the peas."
+  :juno => "can jump right over it now, and wishes she couldn't."
+  :kofi => "measures it every Friday, until he'd rather not know."
+  :lena => "says that she won't miss this place. She says it twice."
+  :milo => "is going to a different school. He tells the ball first."
+  :noor => "ties her scarf around it, and goes home with a cold neck."
+  :otto => "doesn't wait to be asked any more."
+  :pia  => "promises to look after the yard when you've gone."
+}
+
 // Every name has at most four letters, so that it fits in a square of the map.
 pub fn Child.first_name(self) -> Text { "{@name[..1].upper_ascii()}{@name[1..]}" }
 

@@ -6,6 +6,7 @@ import ./game { Game }
 import ./rival
 import ./snowfall
 import ./story
+import ./thaw
 import ./view
 
 // A yard that's picked for you has a number that's short enough to remember.
@@ -41,6 +42,8 @@ fn play(yard_number: Int) {
   }
 
   Console.print("\n{view.map(game)}\n{view.numbers(game)}\n\n{story.result(game)}")
+  Console.print("\n{thaw.tell(game)}")
+  if game.winner() == :rival { Console.print("\n{story.another_try(yard_number)}") }
 }
 
 // Asks until you make a roll. Returns false if you quit, or the input ends.

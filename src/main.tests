@@ -18,6 +18,8 @@ test "a careless roll lets the rival strand the ball" with scenarios {
       "Wren rolls it south, into a drift 7 deep. Pushers: 2, needed: 3.",
     ]
     expect run.stdout.contains("It's nearer to Wren's window. Wren's class wins.")
+    expect run.stdout.contains("In April it's still there outside Wren's window")
+    expect run.stdout.ends_with("There was a way to win. To look for it, use --yard 1.\n")
   })
 }
 

@@ -84,3 +84,7 @@ pub fn result(game: Game) -> Text {
 pub fn leaving(yard_number: Int) -> Text {
   "You go in to warm your hands. To start this yard again, use --yard {yard_number}."
 }
+
+pub fn another_try(yard_number: Int) -> Text {
+  "There was a way to win. To look for it, use --yard {yard_number}."
+}
