@@ -1,5 +1,7 @@
 // These tests run the real main on a simulated machine.
 import server/scenarios { becomes_true, run_command, start_command }
+import ./referee { check_game }
+import ./yard { Direction }
 
 fn with_game(scene: fn()) { scenarios.run(main, autostart: false, scene) }
 
@@ -68,5 +70,27 @@ test "a yard has to be a number" with scenarios {
     run = run_command("--yard big")
     expect (run.exit_code, run.stdout) == (2, "")
     expect run.stderr == "snowday: --yard has to be an integer (see --help)\n"
+  })
+}
+
+test "the referee accepts any game" (yard_number: Int, typed: List<Direction>) with scenarios {
+  // Each round of all four directions has a roll that's allowed, so the game reaches its end.
+  input = typed.map(direction => "{direction.name}\n").join("") + "n\ne\ns\nw\n".repeat(10)
+  with_game(() => check_game(run_command("--yard {yard_number}", input: input).stdout))
+}
+
+test "the referee accepts a game that you win" with scenarios {
+  yard_number = each(1..=20)
+  var game = snowfall.new_game(yard_number), input = ""
+  while rival.plan(game, if game.turn() == :you { 20 } else { rival.lookahead }) is some(plan) {
+    if game.turn() == :you { input += "{plan.direction.name}\n" }
+    game.roll(plan.direction)
+  }
+
+  with_game(() => {
+    output = run_command("--yard {yard_number}", input: input).stdout
+    check_game(output)
+    expect output.contains("Your class wins!")
+    expect not output.contains("There was a way to win.")
   })
 }
