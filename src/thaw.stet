@@ -31,7 +31,7 @@ pub fn tell(game: Game) -> Text {
 fn handprints(game: Game) -> Text {
   var others: List<Text> = ["{rival_name}'s"]
   for friend in game.friends { others.push("{friend.first_name()}'s") }
-  "{others.join(", ")} and yours"
+  "{others.join(", ")}, yours"
 }
 
 fn size_in_april(weight: Int) -> Str {
