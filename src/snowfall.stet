@@ -3,7 +3,7 @@ import random
 import ./children { Child }
 import ./game { Depth, Game, Ground, Patch, rolls_before_bell, start }
 import ./rival
-import ./yard { all_squares, square_count }
+import ./yard { Direction, all_squares, square_count }
 
 pub const min_drift_depth = 6
 
@@ -14,7 +14,7 @@ const ordinary_depths: [Depth; 8] = [1, 1, 1, 2, 2, 2, 2, 3]
 // A win that can be forced within this many rolls would be over too soon.
 const too_quick = 8
 
-// About one yard in four is kept, so this returns after a few tries.
+// Most scatterings are thrown away, but one is found within milliseconds.
 pub fn new_game(yard_number: Int) -> Game {
   var rng = random.new(yard_number)
   loop {
@@ -45,9 +45,17 @@ fn scatter(edit rng: random.Rng) -> Ground {
 
 // You can win against any rival, but not at once, and not without thinking ahead.
 fn is_worth_playing(game: Game) -> Bool {
-  not rival.can_force_win(game, too_quick)
+  not has_opening_trap(game)
+    and not rival.can_force_win(game, too_quick)
     and not wins_without_thinking(game)
     and rival.can_force_win(game, rolls_before_bell)
+}
+
+// Whether some first roll would let the rival win in two rolls of its own, before you'd had a game.
+fn has_opening_trap(game: Game) -> Bool {
+  Direction.all.any(
+    direction => game.after(direction) is some(next) and rival.can_force_win(next, 3)
+  )
 }
 
 // Whether you'd beat the rival by always making the roll that looks best right now.

@@ -1,5 +1,3 @@
-import ./yard { Direction }
-
 // A plain search to the end of the game, which shares nothing with the rival's.
 fn you_can_win(game: Game) -> Bool {
   if game.winner() is some(side) { return side == :you }
@@ -37,4 +35,15 @@ test "perfect play beats the real rival, but not in under nine rolls" {
 
   expect game.winner() == :you
   expect game.rolls >= 9
+}
+
+test "no first roll loses within four rolls, if your second is careful" {
+  var game = new_game(each(1..=40))
+  game.roll(each(Direction.all))
+  for _ in 0..3 {
+    plan = rival.plan(game) else break
+    game.roll(plan.direction)
+  }
+
+  expect game.winner() != :rival
 }
