@@ -18,3 +18,19 @@
 6. My rival plays by my rules, one roll each in turn, and doesn't miss a win or a trap that's within
    six rolls.
 7. Every yard can be won, and the same yard number always gives the same game.
+
+## Other rules
+- A child who stands on the square joins before the ball is weighed against the pushers.
+- If the twentieth roll makes the ball too heavy, it's told as stuck, and the bell isn't mentioned.
+- A yard has five drifts, 6 to 9 deep, and eight children, none of them in a drift. Other squares
+  have 1 to 3 snow. The ball starts on bare ground, weighing 1, a step nearer to Wren's window.
+- No yard lets you force a win in under nine rolls, or lets Wren force one in the first four.
+- Wren never uses chance, so the same rolls in the same yard get the same replies.
+- Wren smiles on seeing a sure win, and frowns on seeing a sure loss.
+- Any 64-bit integer is a yard number. A random one is from 1 to 9999, and is shown in the title.
+- Commands may be in any case. `north`, `up` and the like work too, as do `h`, `?` and `q`.
+- A refused roll, or a line that isn't a command, costs no turn.
+- Quitting, or the end of the input, leaves with no winner and no thaw.
+- The thaw names all who pushed, and gives the goodbyes of the first and the last child to join.
+- The exit code is 0 whether you win, lose or quit, 1 if the input can't be read, and 2 for a wrong
+  option.
