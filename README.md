@@ -54,6 +54,7 @@ ahead, and can't keep a straight face. Every yard can be won.
   That search is only tested, against a plain one.
 - That Wren takes any sure win within six rolls, and avoids any loss within six that can be avoided,
   is tested against a plain search too.
-- Which way is north, where the walls are, reading your commands, and all that's printed are only
-  tested. That includes showing both numbers at every roll and prompt. A referee that reads nothing
-  but the output replays whole games.
+- The proofs take the yard's layout as given: which way is north, where the walls and windows are,
+  and how steps are counted. That's only tested, and so is counting the pushers.
+- Reading your commands and all that's printed are only tested, including that both numbers are shown
+  at every roll and prompt. A referee that reads nothing but the output replays whole games.
