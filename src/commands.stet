@@ -25,6 +25,19 @@ test "a direction is read by its name or its first letter" {
   expect parse(direction.name[..1]) == :roll(direction)
 }
 
+test "an arrow's name rolls the way that it points on the map" {
+  (word, direction) = each(
+    ("up", Direction.north),
+    ("down", Direction.south),
+    ("left", Direction.west),
+    ("right", Direction.east),
+  )
+  expect parse(word) == :roll(direction)
+  expect parse(word.upper_ascii()) == :roll(direction)
+}
+
+expect parse(each("h", "help", "HELP", "?")) == :help
+expect parse(each("q", "quit", "Quit")) == :quit
 expect parse("  Left\t") == :roll(:west)
 expect parse("Q") == :quit
 expect parse("") is none

@@ -65,6 +65,15 @@ test "a random yard can be played again by its number" with scenarios {
   })
 }
 
+test "a random yard is from 1 to 9999" with scenarios {
+  (drawn, number) = each((0, 1), (9998, 9999))
+  with_game(() => {
+    Random.below.answer_next(drawn)
+    expect run_command("").stdout.starts_with("THE LAST SNOW DAY (yard {number})\n")
+    expect Random.below.calls.map(call => call.args.n) == [9999]
+  })
+}
+
 test "a yard has to be a number" with scenarios {
   with_game(() => {
     run = run_command("--yard big")

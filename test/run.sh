@@ -9,3 +9,10 @@ grep -q "Wren's class wins" out
 { head -c 10000000 /dev/zero; printf '\n\377\376\nw\r\ne\r\n'; } | "$PROGRAM" --yard 1 > out
 grep -q "Wren's class wins" out
 test "$(grep -c '^Type n, e, s or w' out)" = 3
+
+# Input that can't be read is an error, and isn't mistaken for quitting.
+code=0
+"$PROGRAM" --yard 1 < . > out 2> errors || code=$?
+test "$code" = 1
+test "$(cat errors)" = "snowday: \"standard input\": it's a folder"
+test "$(tail -n 1 out)" = 'Which way? (Pushers: 2, needed: 1)'
