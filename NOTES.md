@@ -25,6 +25,8 @@
 - A yard has five drifts, 6 to 9 deep, and eight children, none of them in a drift. Other squares
   have 1 to 3 snow. The ball starts on bare ground, weighing 1, a step nearer to Wren's window.
 - No yard lets you force a win in under nine rolls, or lets Wren force one in the first four.
+- No yard is won just by heading for your window, taking a win that's one roll away, and not
+  stranding the ball on Wren's side yourself.
 - Wren never uses chance, so the same rolls in the same yard get the same replies.
 - Wren smiles on seeing a sure win, and frowns on seeing a sure loss.
 - Any 64-bit integer is a yard number. A random one is from 1 to 9999, and is shown in the title.

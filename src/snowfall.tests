@@ -1,3 +1,4 @@
+import ./plain_search { surely_wins }
 import ./yards { drawn, rolled }
 
 // A plain search to the end of the game, which shares nothing with the rival's.
@@ -104,4 +105,30 @@ test "no first roll loses within four rolls, if your second is careful" {
   }
 
   expect game.winner() != :rival
+}
+
+test "nobody can force an early win" {
+  game = new_game(each(1..=40))
+  expect not surely_wins(game, :you, 8)
+  for direction in Direction.all {
+    expect not surely_wins(rolled(game, direction.name[..1]), :rival, 3)
+  }
+}
+
+// Takes a win if there is one, and otherwise heads for your window without losing on the spot.
+fn thoughtless_roll(game: Game) -> Game {
+  options = Direction.all.filter_map(direction => game.after(direction))
+  options.min_by(
+    next => (next.winner() != :you, next.winner() == :rival, next.ball.column + next.ball.row)
+  ) else panic("the game is over")
+}
+
+test "no yard is won without thinking ahead" {
+  var game = new_game(each(1..=100))
+  while game.ending() is none {
+    game = thoughtless_roll(game)
+    if rival.plan(game) is some(reply) { game.roll(reply.direction) }
+  }
+
+  expect game.winner() == :rival
 }
