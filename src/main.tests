@@ -1,7 +1,6 @@
 // These tests run the real main on a simulated machine.
 import server/scenarios { becomes_true, run_command, start_command }
 import ./referee { check_game }
-import ./yard { Direction }
 
 fn with_game(scene: fn()) { scenarios.run(main, autostart: false, scene) }
 
@@ -82,10 +81,22 @@ test "a yard has to be a number" with scenarios {
   })
 }
 
-test "the referee accepts any game" (yard_number: Int, typed: List<Direction>) with scenarios {
-  // Each round of all four directions has a roll that's allowed, so the game reaches its end.
-  input = typed.map(direction => "{direction.name}\n").join("") + "n\ne\ns\nw\n".repeat(10)
-  with_game(() => check_game(run_command("--yard {yard_number}", input: input).stdout))
+// Each round of all four directions has a roll that's allowed, so these reach the end of any game.
+const rolls_to_the_end = "n\ne\ns\nw\n".repeat(10)
+
+// Returns what was printed.
+fn refereed(yard_number: Int, input: Str) -> Text {
+  run = run_command("--yard {yard_number}", input: input)
+  expect (run.exit_code, run.stderr) == (0, "")
+  check_game(input, run.stdout)
+  run.stdout
+}
+
+type Word = north | east | south | west | help | sledge
+
+test "the referee accepts any game" (yard_number: Int, typed: List<Word>) with scenarios {
+  input = typed.map(word => "{word.name}\n").join("") + rolls_to_the_end
+  with_game(() => _ = refereed(yard_number, input))
 }
 
 test "the referee accepts a game that you win" with scenarios {
@@ -97,9 +108,21 @@ test "the referee accepts a game that you win" with scenarios {
   }
 
   with_game(() => {
-    output = run_command("--yard {yard_number}", input: input).stdout
-    check_game(output)
+    output = refereed(yard_number, input)
     expect output.contains("Your class wins!")
     expect not output.contains("There was a way to win.")
+  })
+}
+
+test "the referee accepts games that you lose, by weight and by the bell" with scenarios {
+  with_game(() => {
+    var output = ""
+    for yard_number in 1..=12 {
+      output += refereed(yard_number, "e\ne\ne\n{rolls_to_the_end}")
+    }
+
+    for words in ["ENDS at Wren's", "a wall that way", "It creaks", "The bell rings"] {
+      expect output.contains(words)
+    }
   })
 }

@@ -1,29 +1,38 @@
-// A model of the whole game, written from the rules. It knows only what the program printed, and
-// calls none of its code.
+// A model of the whole game, written from the rules. It knows only what was typed and what the
+// program printed, and calls none of its code.
 
+type Place = (Int, Int)
 data Spot { snow: Int, name: Text }
 
+table Way | x: Int | y: Int {
+  north   | 0      | -1
+  east    | 1      | 0
+  south   | 0      | 1
+  west    | -1     | 0
+}
+
 type Referee {
-  spots: Map<(Int, Int), Spot>,
-  path: List<(Int, Int)> = [(3, 2)],
+  first_map: Frozen<Map<Place, Spot>>,
+  path: List<Place> = [(3, 2)],
   weight: Int = 1,
-  pushers: Int = 2,
+  friends: List<Text> = [],
 }
 
-// Reads the squares off the first map.
-fn first_map(lines: [Str]) -> Map<(Int, Int), Spot> {
-  var spots = Map<(Int, Int), Spot>()
-  top = lines.find_where(line => line.starts_with("  +-")) else panic("there's no map")
-  for y in 0..5 {
-    for x in 0..6 {
-      cell = lines[top + 1 + 2 * y][4 + 9 * x..11 + 9 * x]
-      snow = if (x, y) == (3, 2) { 0 } else { cell[1..2].to_int() else panic("no depth") }
-      spots[(x, y)] = Spot { snow, name: cell[3..].trim() }
-    }
-  }
+fn Referee.rolls(self) -> Int { @path.size - 1 }
+fn Referee.ball(self) -> Place { @path[@rolls()] }
+fn Referee.is_behind(self, place: Place) -> Bool { @rolls() > 0 and place == @path[@rolls() - 1] }
+fn Referee.pushers(self) -> Int { 2 + @friends.size }
+fn Referee.is_stuck(self) -> Bool { @pushers() < @needed() }
+fn Referee.is_over(self) -> Bool { @is_stuck() or @rolls() == 20 }
+fn Referee.hands(self) -> Text { "Pushers: {@pushers()}, needed: {@needed()}" }
 
-  spots
+fn Referee.nearer(self) -> Str {
+  if is_yours(@ball()) { "your" } else { "Wren's" }
 }
+
+fn steps_to_yours(place: Place) -> Int { place.0 + place.1 }
+fn steps_to_wrens(place: Place) -> Int { (5 - place.0) + (4 - place.1) }
+fn is_yours(place: Place) -> Bool { steps_to_yours(place) < steps_to_wrens(place) }
 
 fn Referee.needed(self) -> Int {
   var needed = 0
@@ -31,61 +40,207 @@ fn Referee.needed(self) -> Int {
   needed
 }
 
-fn Referee.rolls(self) -> Int { @path.size - 1 }
-fn Referee.is_over(self) -> Bool { @pushers < @needed() or @rolls() == 20 }
-fn Referee.hands(self) -> Text { "Pushers: {@pushers}, needed: {@needed()}" }
-
-// Returns the name of whoever joined, which is empty if nobody did.
-fn Referee.roll(edit self, line: Str) -> Text {
-  expect not @is_over()
-  expect line.starts_with(if @rolls() % 2 == 0 { "You roll it " } else { "Wren rolls it " })
-
-  (x, y) = @path[@rolls()]
-  next = match line.words().get(3) else "" {
-    "north," => (x, y - 1)
-    "south," => (x, y + 1)
-    "west," => (x - 1, y)
-    "east," => (x + 1, y)
-    else => panic("not a direction")
-  }
-
-  expect @rolls() == 0 or next != @path[@rolls() - 1]
-  spot = copy (@spots.get(next) else panic("the ball left the yard"))
-  @spots[next] = Spot { snow: 0, name: "" }
-  @path.push(next)
-  @weight += spot.snow
-  if not spot.name.is_empty() { @pushers += 1 }
-  expect line.ends_with("{@hands()}.")
-  spot.name
+fn Referee.spot(self, place: Place) -> Spot {
+  if @path.has(place) { return Spot { snow: 0, name: "" } }
+  @first_map.get(place) else panic("that's outside the yard")
 }
 
-// Fails the test unless the output is that of one whole, fair game.
-pub fn check_game(output: Str) {
-  lines = output.lines()
-  var referee = Referee { spots: first_map(lines) }
-  total = referee.spots.values().sum(spot => spot.snow) + 1
+fn Referee.toward(self, way: Way) -> Place { (@ball().0 + way.x, @ball().1 + way.y) }
 
-  for at, line in lines {
-    expect line.size <= 80
-    if line.starts_with("You roll it ") or line.starts_with("Wren rolls it ") {
-      joined = referee.roll(line)
-      if not joined.is_empty() { expect lines[at + 1].starts_with("  {joined} ") }
-    } else if line.starts_with("Which way?") {
-      expect not referee.is_over()
-      expect line.contains("({referee.hands()})")
-    } else if line.starts_with("Snow: ") {
-      on_ground = referee.spots.values().sum(spot => spot.snow)
-      expect line == "Snow: {on_ground} on the ground + {referee.weight} in the ball = {total}."
-      expect lines[at - 1].starts_with("{referee.hands()}.")
+// Returns none if a wall or the pushers are in the way.
+fn Referee.after(self, way: Way) -> Referee? {
+  place = @toward(way)
+  if not @first_map.has(place) or @is_behind(place) { return none }
+
+  spot = @spot(place)
+  var next = self
+  next.path.push(place)
+  next.weight += spot.snow
+  if not spot.name.is_empty() { next.friends.push(spot.name) }
+  next
+}
+
+// Lines that are read once each, in order, so that none can be missing, extra or out of place.
+type Lines { all: List<Text>, at: Int = 0 }
+
+fn Lines.of(text: Str) -> Lines { Lines { all: text.lines().map(line => copy line) } }
+fn Lines.is_done(self) -> Bool { @at == @all.size }
+
+fn Lines.next(edit self) -> Text {
+  expect not @is_done()
+  @at += 1
+  @all[@at - 1]
+}
+
+fn Lines.next_is(edit self, line: Str) { expect @next() == line }
+
+// The seven characters that show a square, in the map whose top wall is `rows[0]`.
+fn cell(rows: [Text], place: Place) -> Text {
+  rows[1 + 2 * place.1][4 + 9 * place.0..11 + 9 * place.0]
+}
+
+fn first_map(lines: [Text]) -> Map<Place, Spot> {
+  var spots = Map<Place, Spot>()
+  top = lines.find_where(line => line.starts_with("  +-")) else panic("there's no map")
+  for y in 0..5 {
+    for x in 0..6 {
+      shown = cell(lines[top..], (x, y))
+      snow = if (x, y) == (3, 2) { 0 } else { shown[1..2].to_int() else panic("no depth") }
+      spots[(x, y)] = Spot { snow, name: shown[3..].trim() }
     }
   }
 
-  expect referee.is_over()
-  expect output.contains("The bell rings.") == (referee.pushers >= referee.needed())
+  spots
+}
 
-  (x, y) = referee.path[referee.rolls()]
-  is_yours = x + y < (5 - x) + (4 - y)
-  expect output.contains("Your class wins!") == is_yours
-  expect output.contains("Wren's class wins.") == not is_yours
-  expect output.contains("In April it's still there outside your window") == is_yours
+fn Referee.picture_of(self, place: Place) -> Text {
+  if place == @ball() { return "(@)" }
+  if @is_behind(place) and not @is_over() { return "ooo" }
+
+  spot = @spot(place)
+  match spot.snow {
+    0 => " _ "
+    1..=5 => " {spot.snow} {spot.name}"
+    else => "^{spot.snow}^{spot.name}"
+  }
+}
+
+// The walls and the dots never change, and view.tests has them exactly.
+fn Referee.check_map(self, edit printed: Lines) {
+  printed.next_is("")
+  printed.next_is("   YOUR WINDOW")
+  var rows = List<Text>()
+  for _ in 0..11 { rows.push(printed.next()) }
+  expect printed.next().trim() == "WREN'S WINDOW"
+
+  for place, _ in @first_map { expect cell(rows, place) == @picture_of(place).pad_end(7) }
+}
+
+fn Referee.check_numbers(self, edit printed: Lines) {
+  total = @first_map.values().sum(spot => spot.snow) + 1
+  on_ground = @first_map.keys().sum(place => @spot(place).snow)
+  printed.next_is("{@hands()}. The ball weighs {@weight}, and they can move {5 * @pushers()}.")
+  printed.next_is("Snow: {on_ground} on the ground + {@weight} in the ball = {total}.")
+  printed.next_is(
+    "Steps to your window: {steps_to_yours(@ball())}, to Wren's: {steps_to_wrens(@ball())}. "
+      + "Rolls until the bell: {20 - @rolls()}."
+  )
+  printed.next_is("")
+}
+
+fn Referee.check_board(self, edit printed: Lines) {
+  @check_map(edit printed)
+  @check_numbers(edit printed)
+  for way in Way.all {
+    next = @after(way) else continue
+    spot = @spot(next.ball())
+    var choice = "{way.name[..1]} {way.name} +{spot.snow} snow"
+    if not spot.name.is_empty() { choice += ", {spot.name}" }
+    choice += " {next.hands()}"
+    if next.is_over() { choice += " ENDS at {next.nearer()} window" }
+    expect printed.next().words().list().join(" ") == choice
+  }
+}
+
+const what_to_type = "Type n, e, s or w to roll, or help or quit."
+
+// Passes over the opening or the help, both of which end by saying what to type.
+fn skip_rules(edit printed: Lines) {
+  while printed.next() != what_to_type {}
+}
+
+fn Referee.roll(edit self, who: Str, way: Way, edit printed: Lines) {
+  next = @after(way) else panic("that roll is against the rules")
+  spot = @spot(next.ball())
+  through: Text = match spot.snow {
+    0 => "over bare ground"
+    1..=5 => "through {spot.snow} snow"
+    else => "into a drift {spot.snow} deep"
+  }
+
+  printed.next_is("{who} it {way.name}, {through}. {next.hands()}.")
+  if not spot.name.is_empty() { expect printed.next().starts_with("  {spot.name} ") }
+  self = next
+}
+
+fn Referee.your_turn(edit self, edit typed: Lines, edit printed: Lines) {
+  @check_board(edit printed)
+  loop {
+    printed.next_is("Which way? ({@hands()})")
+    word = typed.next()
+    if Way.all.first_where(way => word == way.name or word == way.name[..1]) is some(way) {
+      if @after(way) is not none {
+        printed.next_is("")
+        @roll("You roll", way, edit printed)
+        return
+      }
+
+      printed.next_is(
+        if @is_behind(@toward(way)) {
+          "It can't go straight back: everyone is standing there."
+        } else {
+          "There's a wall that way."
+        }
+      )
+    } else if word == "help" {
+      skip_rules(edit printed)
+      @check_board(edit printed)
+    } else {
+      printed.next_is(what_to_type)
+    }
+  }
+}
+
+fn Referee.wrens_turn(edit self, edit printed: Lines) {
+  way = Way.all.first_where(way => printed.all[printed.at].starts_with("Wren rolls it {way.name},"))
+    else panic("Wren didn't roll")
+  @roll("Wren rolls", way, edit printed)
+  if printed.all[printed.at].starts_with("Wren ") { _ = printed.next() }
+}
+
+fn Referee.check_ending(self, edit printed: Lines) {
+  @check_map(edit printed)
+  @check_numbers(edit printed)
+  printed.next_is(
+    if @is_stuck() {
+      "You lean on it together. It creaks, and stays where it is."
+    } else {
+      "The bell rings. One by one, the hands come away."
+    }
+  )
+
+  verdict = if is_yours(@ball()) { "Your class wins!" } else { "Wren's class wins." }
+  printed.next_is("It's nearer to {@nearer()} window. {verdict}")
+  printed.next_is("")
+
+  expect printed.next().starts_with("In February")
+  hands: List<Text> = ["Wren"] + @friends
+  printed.next_is("{hands.join("'s, ")}'s, yours.")
+  expect printed.next().starts_with("In March")
+  if @friends.first() is some(name) { expect printed.next().starts_with("{name} ") }
+  if @friends is [_, .., name] { expect printed.next().starts_with("{name} ") }
+  expect printed.next().starts_with(if is_yours(@ball()) { "Wren comes" } else { "Wren leaves" })
+  expect printed.next().starts_with("In April it's still there outside {@nearer()} window,")
+  expect printed.next().ends_with("somebody else's yard.")
+
+  if not is_yours(@ball()) {
+    printed.next_is("")
+    expect printed.next().starts_with("There was a way to win.")
+  }
+}
+
+// Fails the test unless the output is that of one whole, fair game, played as the input says.
+pub fn check_game(input: Str, output: Str) {
+  var typed = Lines.of(input), printed = Lines.of(output)
+  expect printed.all.all(line => line.size <= 80)
+
+  var referee = Referee { first_map: Frozen.of(first_map(printed.all)) }
+  skip_rules(edit printed)
+  while not referee.is_over() {
+    referee.your_turn(edit typed, edit printed)
+    if not referee.is_over() { referee.wrens_turn(edit printed) }
+  }
+
+  referee.check_ending(edit printed)
+  expect printed.is_done()
 }
