@@ -109,6 +109,7 @@ test "the referee accepts a game that you win" with scenarios {
 
   with_game(() => {
     output = refereed(yard_number, input)
+    expect output.contains("frowns")
     expect output.contains("Your class wins!")
     expect not output.contains("There was a way to win.")
   })
@@ -121,7 +122,7 @@ test "the referee accepts games that you lose, by weight and by the bell" with s
       output += refereed(yard_number, "e\ne\ne\n{rolls_to_the_end}")
     }
 
-    for words in ["ENDS at Wren's", "a wall that way", "It creaks", "The bell rings"] {
+    for words in ["ENDS at Wren's", "a wall that way", "smile", "It creaks", "The bell rings"] {
       expect output.contains(words)
     }
   })

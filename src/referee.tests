@@ -191,11 +191,36 @@ fn Referee.your_turn(edit self, edit typed: Lines, edit printed: Lines) {
   }
 }
 
+// Whether the ball can be made to stop at this window within so many rolls, by its own class.
+fn Referee.is_sure(self, window: Str, rolls: Int) -> Bool {
+  if @is_over() { return @nearer() == window }
+  if rolls == 0 { return false }
+
+  options = Way.all.filter_map(way => @after(way))
+  if (@rolls() % 2 == 0) == (window == "your") {
+    options.any(next => next.is_sure(window, rolls - 1))
+  } else {
+    options.all(next => next.is_sure(window, rolls - 1))
+  }
+}
+
 fn Referee.wrens_turn(edit self, edit printed: Lines) {
-  way = Way.all.first_where(way => printed.all[printed.at].starts_with("Wren rolls it {way.name},"))
+  is_winning = @is_sure("Wren's", 6)
+  is_losing = @is_sure("your", 6)
+  told = copy printed.all[printed.at]
+  way = Way.all.first_where(way => told.starts_with("Wren rolls it {way.name},"))
     else panic("Wren didn't roll")
   @roll("Wren rolls", way, edit printed)
-  if printed.all[printed.at].starts_with("Wren ") { _ = printed.next() }
+
+  // Wren neither let a win slip nor walked into a trap.
+  expect @is_sure("Wren's", 5) == is_winning
+  expect @is_sure("your", 5) == is_losing
+
+  if @is_over() { return }
+  if is_winning { printed.next_is("Wren is trying not to smile.") }
+  if is_losing {
+    printed.next_is("Wren counts on mittened fingers, frowns, and counts again.")
+  }
 }
 
 fn Referee.check_ending(self, edit printed: Lines) {
