@@ -38,6 +38,10 @@ pub type Game {
 
 pub fn Game.new(ground: Ground) -> Game {
   claim result.ground == ground and result.rolls == 0 and result.ending() is none
+  claim result.friends.is_empty() and result.came_from is none
+
+  // You go first, with a ball that weighs 1 and is a step nearer to the rival's window.
+  claim result.turn() == :you and result.weight == 1 and result.ball.lead(:rival) == 1
 
   Game { ground, snowfall: ground.sum(patch => patch.snow) + starting_weight }
 }
@@ -133,6 +137,8 @@ pub fn Game.roll(edit self, direction: Direction) {
 
 // The game as it would be after this roll, or none if the roll would be refused.
 pub fn Game.after(self, direction: Direction) -> Game? {
+  claim never panics
+
   var next = self
   next.roll(direction) catch _ { return none }
   next
@@ -150,4 +156,49 @@ pub proof fn only_rolls_if_light_enough(game: Game, direction: Direction) {
       and next.weight >= game.weight
       and next.pushers() >= game.pushers()
   }
+}
+
+// The game once these rolls have been tried in this yard, with any refused ones passed over.
+pub spec fn played(ground: Ground, directions: [Direction]) -> Game {
+  claim result.snowfall == ground.sum(patch => patch.snow) + 1
+
+  last = directions.last() else return Game.new(ground)
+  before = played(ground, directions[..directions.size - 1])
+  before.after(last) else before
+}
+
+pub spec fn times_in(ground: Ground, child: Child) -> Int {
+  ground.count(patch => patch.child == child)
+}
+
+spec fn children_in(ground: Ground) -> Int { ground.count(patch => patch.child is not none) }
+
+// Each child who was in the yard is either still waiting or pushing, and never both.
+pub proof fn nobody_joins_twice_or_goes_missing(
+  ground: Ground,
+  directions: [Direction],
+  child: Child,
+) {
+  spec game = played(ground, directions)
+  claim times_in(game.ground, child) + game.friends.count_of(child) == times_in(ground, child)
+}
+
+// The pushers are you, the rival and each child who has left a square.
+pub proof fn pushers_are_counted(ground: Ground, directions: [Direction]) {
+  spec game = played(ground, directions)
+  claim game.pushers() == 2 + children_in(ground) - children_in(game.ground)
+}
+
+// The whole rule in the README's numbers, worked out from what's gone from the yard, so that it
+// relies on none of the game's own counts of snow or pushers.
+pub proof fn moves_exactly_with_enough_pushers(ground: Ground, directions: [Direction]) {
+  spec game = played(ground, directions)
+  spec pushers = 2 + children_in(ground) - children_in(game.ground)
+  spec weight = 1 + ground.sum(patch => patch.snow) - game.ground.sum(patch => patch.snow)
+  claim game.weight == weight
+  claim Direction.all.any(direction => game.after(direction) is not none)
+    == (weight <= 5 * pushers and game.rolls < 20)
+
+  pushers_are_counted(ground, directions)
+  enough_pushers_can_always_roll(game)
 }
