@@ -1,6 +1,6 @@
 // The computer's player, which searches the rolls ahead by alpha-beta.
 import ./game { Game }
-import ./yard { Direction }
+import ./yard { Direction, Side }
 
 // This counts both players' rolls. Looking much further makes the rival nearly unbeatable.
 pub const lookahead = 6
@@ -11,6 +11,25 @@ const beyond_any_score = 1000
 
 pub type Outlook = winning | unclear | losing
 pub data Plan { direction: Direction, outlook: Outlook }
+
+// Whether `side` can win within `depth` rolls, whatever the other side does. This is what the
+// search is proved against, so it has no scores and no pruning.
+pub spec fn can_win(game: Game, side: Side, depth: Int) -> Bool {
+  decreases max(depth, 0)
+
+  if game.winner() is some(winner) { return winner == side }
+  if depth <= 0 { return false }
+
+  if game.turn() == side {
+    any direction: Direction {
+      game.after(direction) is some(next) and can_win(next, side, depth - 1)
+    }
+  } else {
+    every direction: Direction {
+      if game.after(direction) is some(next) { can_win(next, side, depth - 1) }
+    }
+  }
+}
 
 // Picks a roll for whoever's turn it is, looking `depth` rolls ahead, this one included.
 // Among equally good rolls, it prefers one toward that player's own window.
@@ -34,7 +53,12 @@ pub fn plan(game: Game, depth: Int = lookahead) -> Plan? {
 }
 
 // Whether the player whose turn it is can win within `depth` rolls, whatever the other does.
-pub fn can_force_win(game: Game, depth: Int) -> Bool { score(game, depth, win - 1, win) >= win }
+pub fn can_force_win(game: Game, depth: Int) -> Bool {
+  require depth >= 0
+  claim result == can_win(game, game.turn(), depth)
+
+  score(game, depth, win - 1, win) >= win
+}
 
 fn outlook_of(value: Int) -> Outlook {
   if value >= win { :winning } else if value <= -win { :losing } else { :unclear }
@@ -43,6 +67,12 @@ fn outlook_of(value: Int) -> Outlook {
 // The game's worth to the player whose turn it is. A worth outside `floor..=ceiling` can't affect
 // the caller's choice, so the nearer of those two may be returned in its place.
 fn score(game: Game, depth: Int, floor: Int, ceiling: Int) -> Int {
+  proved require depth >= 0
+  claim if floor < win <= ceiling { (result >= win) == can_win(game, game.turn(), depth) }
+  claim if floor <= -win < ceiling {
+    (result <= -win) == can_win(game, game.turn().other(), depth)
+  }
+
   if game.winner() is some(side) {
     // Counting the unused depth makes it hurry to a win and put off a loss.
     return if side == game.turn() { win + depth } else { -win - depth }
@@ -51,7 +81,20 @@ fn score(game: Game, depth: Int, floor: Int, ceiling: Int) -> Int {
   if depth <= 0 { return game.ball.lead(game.turn()) }
 
   var best = floor
-  for direction in Direction.all {
+  for at, direction in Direction.all {
+    invariant best >= floor
+    invariant if floor < win <= ceiling {
+      (best >= win) == any tried in Direction.all[..at] {
+        game.after(tried) is some(next) and can_win(next, game.turn(), depth - 1)
+      }
+    }
+
+    invariant if floor <= -win < ceiling {
+      (best <= -win) == every tried in Direction.all[..at] {
+        if game.after(tried) is some(next) { can_win(next, game.turn().other(), depth - 1) }
+      }
+    }
+
     next = game.after(direction) else continue
     best = max(best, -score(next, depth - 1, -ceiling, -best))
     if best >= ceiling { break }

@@ -16,6 +16,15 @@ const too_quick = 8
 
 // Most scatterings are thrown away, but one is found within milliseconds.
 pub fn new_game(yard_number: Int) -> Game {
+  claim result == Game.new(result.ground)
+
+  // You can win whatever the rival does, but neither side can force an early win.
+  claim rival.can_win(result, :you, 20)
+  claim not rival.can_win(result, :you, 8)
+  claim every direction: Direction {
+    if result.after(direction) is some(next) { not rival.can_win(next, :rival, 3) }
+  }
+
   var rng = random.new(yard_number)
   loop {
     game = Game.new(scatter(edit rng))
