@@ -8,6 +8,7 @@ import ./snowfall
 import ./story
 import ./thaw
 import ./view
+import ./yard { Direction }
 
 // A yard that's picked for you has a number that's short enough to remember.
 const max_random_yard = 9999
@@ -46,8 +47,15 @@ fn play(yard_number: Int) {
   if game.winner() == :rival { Console.print("\n{story.another_try(yard_number)}") }
 }
 
+spec fn is_one_roll(before: Game, after: Game) -> Bool {
+  any direction: Direction { before.after(direction) == after }
+}
+
 // Asks until you make a roll. Returns false if you quit, or the input ends.
 fn your_turn(edit game: Game, edit input: io.Reader) -> Bool {
+  proved require game.turn() == :you and game.ending() is none
+  claim if succeeds and result { is_one_roll(old game, game) } else { game == old game }
+
   Console.print("\n{view.board(game)}")
   before = game
   loop {
@@ -71,6 +79,13 @@ fn your_turn(edit game: Game, edit input: io.Reader) -> Bool {
 }
 
 fn rival_turn(edit game: Game) {
+  proved require game.turn() == :rival and game.ending() is none
+  claim is_one_roll(old game, game)
+
+  // The rival misses no win and no trap that's within six rolls, this one included.
+  claim rival.can_win(game, :rival, 5) == rival.can_win(old game, :rival, 6)
+  claim rival.can_win(game, :you, 5) == rival.can_win(old game, :you, 6)
+
   plan = rival.plan(game) else panic("there's a roll to make until the game is over")
   next = game.after(plan.direction) else panic("a planned roll is never refused")
   Console.print(story.roll(game, plan.direction, next))

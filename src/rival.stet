@@ -38,8 +38,33 @@ pub fn plan(game: Game, depth: Int = lookahead) -> Plan? {
   claim (result is none) == (game.ending() is not none)
   claim if result is some(chosen) { game.after(chosen.direction) is not none }
 
+  // It keeps any sure win in sight, and only walks into a trap if every roll does.
+  claim if result is some(chosen) and game.after(chosen.direction) is some(next) {
+    every side: Side { can_win(next, side, depth - 1) == can_win(game, side, depth) }
+  }
+
+  claim if result is some(chosen) {
+    (chosen.outlook == :winning) == can_win(game, game.turn(), depth)
+      and (chosen.outlook == :losing) == can_win(game, game.turn().other(), depth)
+  }
+
   var best: Plan? = none, best_rank = (0, 0)
-  for direction in Direction.all {
+  for at, direction in Direction.all {
+    invariant if best is some(chosen) {
+      chosen.outlook == outlook_of(best_rank.0)
+        and game.after(chosen.direction) is some(next)
+        and (best_rank.0 >= win) == can_win(next, game.turn(), depth - 1)
+        and (best_rank.0 <= -win) == can_win(next, game.turn().other(), depth - 1)
+    }
+
+    invariant every tried in Direction.all[..at] {
+      if game.after(tried) is some(next) {
+        best is not none
+          and (best_rank.0 >= win or not can_win(next, game.turn(), depth - 1))
+          and (best_rank.0 > -win or can_win(next, game.turn().other(), depth - 1))
+      }
+    }
+
     next = game.after(direction) else continue
     value = -score(next, depth - 1, -beyond_any_score, beyond_any_score)
     rank = (value, next.ball.lead(game.turn()))
