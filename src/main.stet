@@ -33,6 +33,8 @@ fn play(yard_number: Int) {
   Console.print(story.opening(yard_number))
 
   while game.ending() is none {
+    decreases 20 - game.rolls  // Every turn brings the bell nearer.
+
     match game.turn() {
       :you => if not your_turn(edit game, edit input) {
         Console.print(story.leaving(yard_number))
@@ -55,6 +57,11 @@ spec fn is_one_roll(before: Game, after: Game) -> Bool {
 fn your_turn(edit game: Game, edit input: io.Reader) -> Bool {
   proved require game.turn() == :you and game.ending() is none
   claim if succeeds and result { is_one_roll(old game, game) } else { game == old game }
+
+  // You're never asked for a roll without both numbers in front of you.
+  claim before io.Reader.read_line(_) {
+    last Console.print(line) returned _ and line == view.prompt(old game)
+  }
 
   Console.print("\n{view.board(game)}")
   before = game

@@ -1,7 +1,7 @@
 // Turns a yard number into a yard that's worth playing.
 import random
 import ./children { Child }
-import ./game { Depth, Game, Ground, Patch, rolls_before_bell, start }
+import ./game { Depth, Game, Ground, Patch, rolls_before_bell, start, times_in }
 import ./rival
 import ./yard { Direction, all_squares, square_count }
 
@@ -17,6 +17,7 @@ const too_quick = 8
 // Most scatterings are thrown away, but one is found within milliseconds.
 pub fn new_game(yard_number: Int) -> Game {
   claim result == Game.new(result.ground)
+  claim every child: Child { times_in(result.ground, child) <= 1 }
 
   // You can win whatever the rival does, but neither side can force an early win.
   claim rival.can_win(result, :you, 20)
@@ -33,12 +34,19 @@ pub fn new_game(yard_number: Int) -> Game {
 }
 
 fn scatter(edit rng: random.Rng) -> Ground {
+  // No child is in two places.
+  claim every child: Child { times_in(result, child) <= 1 }
+
   var squares = all_squares().filter(square => square != start)
   rng.shuffle(edit squares)
   children = rng.sample(Child.all, child_count)
 
   var ground: Ground = [Patch {}; square_count]
   for place, square in squares {
+    invariant every child: Child {
+      times_in(ground, child) <= children.first_items(place).count_of(child)
+    }
+
     is_drift = place >= squares.size - drift_count
     snow = if is_drift {
       min_drift_depth + rng.below(4)
