@@ -138,6 +138,9 @@ pub fn Game.roll(edit self, direction: Direction) {
 // The game as it would be after this roll, or none if the roll would be refused.
 pub fn Game.after(self, direction: Direction) -> Game? {
   claim never panics
+  claim if result is some(next) {
+    next.ball == @ball.neighbor(direction) and next.rolls == @rolls + 1
+  }
 
   var next = self
   next.roll(direction) catch _ { return none }

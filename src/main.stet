@@ -33,8 +33,6 @@ fn play(yard_number: Int) {
   Console.print(story.opening(yard_number))
 
   while game.ending() is none {
-    decreases 20 - game.rolls  // Every turn brings the bell nearer.
-
     match game.turn() {
       :you => if not your_turn(edit game, edit input) {
         Console.print(story.leaving(yard_number))
