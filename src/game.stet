@@ -203,5 +203,5 @@ pub proof fn moves_exactly_with_enough_pushers(ground: Ground, directions: [Dire
     == (weight <= 5 * pushers and game.rolls < 20)
 
   pushers_are_counted(ground, directions)
-  enough_pushers_can_always_roll(game)
+  enough_pushers_can_always_roll(game)  // Walls never stop it, so only the numbers matter.
 }

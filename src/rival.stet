@@ -50,6 +50,7 @@ pub fn plan(game: Game, depth: Int = lookahead) -> Plan? {
 
   var best: Plan? = none, best_rank = (0, 0)
   for at, direction in Direction.all {
+    // The rank says truly whether the best roll wins or loses, and no roll so far does better.
     invariant if best is some(chosen) {
       chosen.outlook == outlook_of(best_rank.0)
         and game.after(chosen.direction) is some(next)
@@ -107,7 +108,7 @@ fn score(game: Game, depth: Int, floor: Int, ceiling: Int) -> Int {
 
   var best = floor
   for at, direction in Direction.all {
-    invariant best >= floor
+    // `best` is a win if any roll so far wins, and a loss if all of them lose.
     invariant if floor < win <= ceiling {
       (best >= win) == any tried in Direction.all[..at] {
         game.after(tried) is some(next) and can_win(next, game.turn(), depth - 1)
