@@ -17,7 +17,8 @@
 5. Every game ends, by the bell at the latest, and the nearer window wins.
 6. My rival plays by my rules, one roll each in turn, and doesn't miss a win or a trap that's within
    six rolls.
-7. Every yard can be won, and the same yard number always gives the same game.
+7. Every yard can be won, and the same yard number always gives the same game, in later builds
+   too.
 
 ## Other rules
 - A child who stands on the square joins before the ball is weighed against the pushers.

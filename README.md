@@ -42,19 +42,36 @@ ahead, and can't keep a straight face. Every yard can be won.
 
 ## What's proved
 - Snow on the ground and snow in the ball always make the same total.
-- Before the bell, there's a roll to make exactly when there are enough pushers. A ball that's too
-  heavy never moves again, and a refused roll changes nothing.
-- A roll goes one square, never straight back, and passes the turn. It gathers that square's snow
-  and child, and touches no other square.
-- No roll follows the twentieth. A finished game has a winner, whose window is strictly nearer.
-- Wren finds a roll whenever the game goes on, and it's one that the rules allow.
+- Before the bell, there's a roll to make exactly when there are enough pushers: the ball weighs at
+  most 5 for each of you, Wren and the children who have left their squares. A ball that's too heavy
+  never moves again, and a refused roll changes nothing.
+- A roll goes one square the way that it's sent, never straight back or through a wall. It gathers
+  that square's snow and child, and touches no other square.
+- No yard has the same child twice, and each is always either waiting or pushing. So nobody joins
+  twice or goes missing.
+- You go first, and each turn, yours or Wren's, is one roll that the rules allow, unless you leave.
+  No roll follows the twentieth.
+- A finished game has a winner, whose window is strictly fewer rolls away. The north-west half of
+  the yard is yours.
+- Wren finds a roll whenever the game goes on. It keeps any sure win that's within six rolls, and
+  gives you one within six only if every roll would.
+- Every yard that you're given can be won, whatever Wren does. You can't force a win in under nine
+  rolls, and no first roll lets Wren force one in the first four. This is checked each time that a
+  yard is made, by a search that's proved right, and a yard that fails is thrown away.
+- Whenever your turn waits for a line, the last thing printed is the prompt for the game as it
+  stands. That the prompt's words give both numbers is only tested.
 
-## What's only tested, or checked as it runs
-- That a yard can be won is checked by a search to the end of the game, each time that one is made.
-  That search is only tested, against a plain one.
-- That Wren takes any sure win within six rolls, and avoids any loss within six that can be avoided,
-  is tested against a plain search too.
-- The proofs take the yard's layout as given: which way is north, where the walls and windows are,
-  and how steps are counted. That's only tested, and so is counting the pushers.
-- Reading your commands and all that's printed are only tested, including that both numbers are shown
-  at every roll and prompt. A referee that reads nothing but the output replays whole games.
+The proofs are about calls that return. They don't say that the program never crashes, or how long
+a search takes.
+
+## What's only tested
+- That each yard number finds a yard at all, and gives the same game from one build to the next.
+  Five yards are written out, each with a game that wins it. One game in each of yards 0 to 999 is
+  compared with a recorded checksum, and `slow/same_games.sh`, which is run by hand, goes on to 9999.
+- How many drifts and children a yard has, and that it can't be won without thinking ahead.
+- That Wren takes the quickest win, puts off a loss, and otherwise plays for the best lead.
+- Reading your commands and options, and the exit codes. That the game is played in the yard that
+  you asked for, or a random one from 1 to 9999, and goes on until it's over or you leave.
+- All that's printed. A referee that knows only what was typed and printed replays whole games. It
+  checks every map's squares, the numbers, the choices, the refusals, Wren's rolls and Wren's face,
+  the result and the names in the thaw.
