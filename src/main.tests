@@ -73,6 +73,15 @@ test "a random yard is from 1 to 9999" with scenarios {
   })
 }
 
+test "a random yard isn't won by rolling west to the wall and then north" with scenarios {
+  with_game(() => {
+    for number in [1, 8] { Random.below.answer_next(number - 1) }
+    run = run_command("", input: "w\nw\nw\nn\nn\n")
+    expect run.exit_code == 0
+    expect lines_with(run.stdout, "Your class wins!") == []
+  })
+}
+
 test "a yard has to be a number" with scenarios {
   with_game(() => {
     run = run_command("--yard big")
