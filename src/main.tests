@@ -1,11 +1,17 @@
 // These tests run the real main on a simulated machine.
 import server/scenarios { becomes_true, run_command, start_command }
 import ./referee { check_game }
+import ./yard { Side }
 
 fn with_game(scene: fn()) { scenarios.run(main, autostart: false, scene) }
 
 fn lines_with(output: Str, words: Str) -> List<Text> {
   output.lines().filter(line => line.contains(words)).map(line => copy line)
+}
+
+fn yard_in_title(output: Str) -> Int {
+  (_, some(rest)) = output.cut_text("(yard ") else panic("the title has no number")
+  rest.cut(')').0.to_int() else panic("the title has no number")
 }
 
 test "a careless roll lets the rival strand the ball" with scenarios {
@@ -59,8 +65,7 @@ test "it answers each line as it's typed" with scenarios {
 test "a random yard can be played again by its number" with scenarios {
   with_game(() => {
     first = run_command("", input: "w\n")
-    (_, some(rest)) = first.stdout.cut_text("(yard ") else panic("the title has no number")
-    expect run_command("--yard {rest.cut(')').0}", input: "w\n") == first
+    expect run_command("--yard {yard_in_title(first.stdout)}", input: "w\n") == first
   })
 }
 
@@ -79,6 +84,35 @@ test "a random yard isn't won by rolling west to the wall and then north" with s
     run = run_command("", input: "w\nw\nw\nn\nn\n")
     expect run.exit_code == 0
     expect lines_with(run.stdout, "Your class wins!") == []
+  })
+}
+
+// Who wins each game in which you take a win if there is one, and otherwise head for your window
+// without losing on the spot. Where rolls look equally good, there's a game for each.
+fn winners_without_thinking(game: Game) -> List<Side> {
+  if game.winner() is some(side) { return [side] }
+  if game.turn() == :rival {
+    reply = rival.plan(game) else panic("the game goes on")
+    return winners_without_thinking(game.after(reply.direction) else panic("it was refused"))
+  }
+
+  options = Direction.all.filter_map(direction => game.after(direction))
+  if options.any(next => next.winner() == :you) { return [:you] }
+
+  safe = options.filter(next => next.winner() is none)
+  nearest = safe.map(next => next.ball.column + next.ball.row).min() else return [:rival]
+  safe
+    .filter(next => next.ball.column + next.ball.row == nearest)
+    .flat_map(next => winners_without_thinking(next))
+}
+
+type Draw = Int where 0 <= it < 9999
+
+test "no random yard is won without thinking ahead" (draws: List<Draw>) with scenarios {
+  with_game(() => {
+    for drawn in draws { Random.below.answer_next(drawn) }
+    game = snowfall.new_game(yard_in_title(run_command("").stdout))
+    expect not winners_without_thinking(game).has(:you)
   })
 }
 
