@@ -1,6 +1,9 @@
 # Notes
 
 ## Open questions about the spec
+- **Should easy yards keep their numbers?** Of yards 1 to 9999, 8,497 can be won without thinking
+  ahead, as yard 1 is by `w w w n n`. Replacing them would give remembered numbers other games,
+  against rule 7. So they stay for `--yard`, and a random yard is one of the other 1,502.
 - **May the ball be rolled straight back?** The spec doesn't say. If it may, the second player can
   undo every roll until the bell, and almost no yard can be won. So it may not: the pushers are
   standing there. "The ball moves exactly when there are enough pushers" is read as: with enough
@@ -26,8 +29,9 @@
 - A yard has five drifts, 6 to 9 deep, and eight children, none of them in a drift. Other squares
   have 1 to 3 snow. The ball starts on bare ground, weighing 1, a step nearer to Wren's window.
 - No yard lets you force a win in under nine rolls, or lets Wren force one in the first four.
-- No yard is won just by heading for your window, taking a win that's one roll away, and not
-  stranding the ball on Wren's side yourself.
+- No random yard is won just by heading for your window, taking a win that's one roll away, and not
+  stranding the ball on Wren's side yourself, whichever way you go when two look equally good.
+  With `--yard`, that only holds if you prefer north to west, and east to south.
 - Wren never uses chance, so the same rolls in the same yard get the same replies.
 - Wren smiles on seeing a sure win, and frowns on seeing a sure loss.
 - Any 64-bit integer is a yard number. A random one is from 1 to 9999, and is shown in the title.

@@ -38,7 +38,8 @@ Type `n`, `e`, `s` or `w` and press Enter, or `help` or `quit`.
 - The window that's fewer steps away wins. Your side is above the dots, and there are no ties.
 
 So steer toward friends to keep it going, or into a drift `^9^` to strand it. Wren looks six rolls
-ahead, and can't keep a straight face. Every yard can be won.
+ahead, and can't keep a straight face. Every yard can be won. A random one takes some thought, but
+one that you ask for by number may be easy.
 
 ## What's proved
 - Snow on the ground and snow in the ball always make the same total.
@@ -68,7 +69,7 @@ a search takes.
 - That each yard number finds a yard at all, and gives the same game from one build to the next.
   Five yards are written out, each with a game that wins it. One game in each of yards 0 to 999 is
   compared with a recorded checksum, and `slow/same_games.sh`, which is run by hand, goes on to 9999.
-- How many drifts and children a yard has, and that it can't be won without thinking ahead.
+- How many drifts and children a yard has, and that a random one takes thought to win.
 - That Wren takes the quickest win, puts off a loss, and otherwise plays for the best lead.
 - Reading your commands and options, and the exit codes. That the game is played in the yard that
   you asked for, or a random one from 1 to 9999, and goes on until it's over or you leave.

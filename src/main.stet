@@ -22,10 +22,20 @@ Options is cli.Cli { yard as "-y --yard NUMBER" }
 
 fn main() -> u8 {
   options = cli.read<Options>("snowday") catch e { return cli.report(e) }
-  yard_number = options.yard else (1 + Random.below(max_random_yard))
+  yard_number = options.yard else random_yard()
   play(yard_number) catch e { return io.report(1, "snowday: {e}") }
 
   0
+}
+
+// About one yard in seven takes thought. The others can still be asked for by number.
+fn random_yard() -> Int {
+  claim 1 <= result <= 9999
+
+  loop {
+    number = 1 + Random.below(max_random_yard)
+    if not snowfall.can_win_without_thinking(snowfall.new_game(number)) { return number }
+  }
 }
 
 fn play(yard_number: Int) {

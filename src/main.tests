@@ -70,11 +70,13 @@ test "a random yard can be played again by its number" with scenarios {
 }
 
 test "a random yard is from 1 to 9999" with scenarios {
-  (drawn, number) = each((0, 1), (9998, 9999))
+  // These are the first and the last yard that take thought. Those at either end are passed over.
+  (easy, drawn, number) = each((0, 7, 8), (9998, 9981, 9982))
   with_game(() => {
+    Random.below.answer_next(easy)
     Random.below.answer_next(drawn)
     expect run_command("").stdout.starts_with("THE LAST SNOW DAY (yard {number})\n")
-    expect Random.below.calls.map(call => call.args.n) == [9999]
+    expect Random.below.calls.map(call => call.args.n) == [9999, 9999]
   })
 }
 
@@ -114,6 +116,11 @@ test "no random yard is won without thinking ahead" (draws: List<Draw>) with sce
     game = snowfall.new_game(yard_in_title(run_command("").stdout))
     expect not winners_without_thinking(game).has(:you)
   })
+}
+
+test "a yard is only passed over if it can be won without thinking" (number: Int) {
+  game = snowfall.new_game(number)
+  expect snowfall.can_win_without_thinking(game) == winners_without_thinking(game).has(:you)
 }
 
 test "a yard has to be a number" with scenarios {

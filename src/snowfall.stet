@@ -60,11 +60,12 @@ fn scatter(edit rng: random.Rng) -> Ground {
   ground
 }
 
-// You can win against any rival, but not at once, and not without thinking ahead.
+// You can win against any rival, but not at once. This decides which yard a number gives, so any
+// change takes away yards that players remember.
 fn is_worth_playing(game: Game) -> Bool {
   not has_opening_trap(game)
     and not rival.can_force_win(game, too_quick)
-    and not wins_without_thinking(game)
+    and not wins_by_first_choices(game)
     and rival.can_force_win(game, rolls_before_bell)
 }
 
@@ -75,12 +76,34 @@ fn has_opening_trap(game: Game) -> Bool {
   )
 }
 
-// Whether you'd beat the rival by always making the roll that looks best right now.
-fn wins_without_thinking(opening: Game) -> Bool {
+// Whether you'd beat the rival by always making the roll that looks best right now, and taking the
+// first of north, east, south and west in a tie. That's only one of the ways to play without
+// thinking.
+fn wins_by_first_choices(opening: Game) -> Bool {
   var game = opening
   while rival.plan(game, if game.turn() == :you { 1 } else { rival.lookahead }) is some(plan) {
     game.roll(plan.direction) catch _ { panic("a planned roll is never refused") }
   }
 
   game.winner() == :you
+}
+
+// Whether you could beat the rival by always making a roll that looks best right now, whichever you
+// take in a tie.
+pub fn can_win_without_thinking(game: Game) -> Bool {
+  if game.winner() is some(side) { return side == :you }
+  if game.turn() == :rival {
+    plan = rival.plan(game) else panic("there's a roll to make until the game is over")
+    reply = game.after(plan.direction) else panic("a planned roll is never refused")
+    return can_win_without_thinking(reply)
+  }
+
+  options = Direction.all.filter_map(direction => game.after(direction))
+  best = options.map(next => first_impression(next)).max()
+  options.any(next => first_impression(next) == best and can_win_without_thinking(next))
+}
+
+// How good a roll looks to you, from the game that it leads to. Greater is better.
+fn first_impression(next: Game) -> (Bool, Bool, Int) {
+  (next.winner() == :you, next.winner() != :rival, next.ball.lead(:you))
 }

@@ -115,7 +115,8 @@ test "nobody can force an early win" {
   }
 }
 
-// Takes a win if there is one, and otherwise heads for your window without losing on the spot.
+// Takes a win if there is one, and otherwise heads for your window without losing on the spot. In a
+// tie, it takes the first of north, east, south and west.
 fn thoughtless_roll(game: Game) -> Game {
   options = Direction.all.filter_map(direction => game.after(direction))
   options.min_by(
@@ -123,7 +124,7 @@ fn thoughtless_roll(game: Game) -> Game {
   ) else panic("the game is over")
 }
 
-test "no yard is won without thinking ahead" {
+test "no yard is won by always taking the first of the rolls that look best" {
   var game = new_game(each(1..=100))
   while game.ending() is none {
     game = thoughtless_roll(game)
