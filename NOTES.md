@@ -9,7 +9,8 @@
   standing there. "The ball moves exactly when there are enough pushers" is read as: with enough
   pushers and before the bell, it goes any way but back or into a wall, and such a way always exists.
 - **Who wins at the bell?** The spec only says that the bell ends the game. The nearer window wins
-  then too.
+  then too. That favors Wren, who has the last roll, but about a quarter of the yards have no sure
+  win for you without it.
 
 ## Rules that must always hold
 1. No snow is made or lost. Snow on the ground and snow in the ball always make the same total.
@@ -39,5 +40,5 @@
 - A refused roll, or a line that isn't a command, costs no turn.
 - Quitting, or the end of the input, leaves with no winner and no thaw.
 - The thaw names all who pushed, and gives the goodbyes of the first and the last child to join.
-- The exit code is 0 whether you win, lose or quit, 1 if the input can't be read, and 2 for a wrong
-  option.
+- The exit code is 0 whether you win, lose or quit, 1 if the input can't be read, 2 for a wrong
+  option, 101 if the output can't be written, and 141 if its pipe is closed.
