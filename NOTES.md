@@ -1,16 +1,7 @@
 # Notes
 
 ## Open questions about the spec
-- **Should easy yards keep their numbers?** Of yards 1 to 9999, 8,497 can be won without thinking
-  ahead, as yard 1 is by `w w w n n`. Replacing them would give remembered numbers other games,
-  against rule 7. So they stay for `--yard`, and a random yard is one of the other 1,502.
-- **May the ball be rolled straight back?** The spec doesn't say. If it may, the second player can
-  undo every roll until the bell, and almost no yard can be won. So it may not: the pushers are
-  standing there. "The ball moves exactly when there are enough pushers" is read as: with enough
-  pushers and before the bell, it goes any way but back or into a wall, and such a way always exists.
-- **Who wins at the bell?** The spec only says that the bell ends the game. The nearer window wins
-  then too. That favors Wren, who has the last roll, but about a quarter of the yards have no sure
-  win for you without it.
+None.
 
 ## Rules that must always hold
 1. No snow is made or lost. Snow on the ground and snow in the ball always make the same total.
@@ -23,8 +14,15 @@
    six rolls.
 7. Every yard can be won, and the same yard number always gives the same game, in later builds
    too.
+8. A hint is never wrong. It names exactly the rolls that keep a sure win, so if I follow hints from
+   the start, I win.
+9. A take-back puts everything as it was at my last turn: the snow, the children, the pushers and
+   the bell.
+10. A command line that the game offers me leads to exactly the position that it speaks of.
 
 ## Other rules
+- With enough pushers and before the bell, the ball goes any way but straight back or into a wall,
+  and such a way always exists.
 - A child who stands on the square joins before the ball is weighed against the pushers.
 - If the twentieth roll makes the ball too heavy, it's told as stuck, and the bell isn't mentioned.
 - A yard has five drifts, 6 to 9 deep, and eight children, none of them in a drift. Other squares
@@ -32,13 +30,32 @@
 - No yard lets you force a win in under nine rolls, or lets Wren force one in the first four.
 - No random yard is won just by heading for your window, taking a win that's one roll away, and not
   stranding the ball on Wren's side yourself, whichever way you go when two look equally good.
-  With `--yard`, that only holds if you prefer north to west, and east to south.
+  Easy yards keep their numbers, so with `--yard` that only holds if you prefer north to west, and
+  east to south.
 - Wren never uses chance, so the same rolls in the same yard get the same replies.
-- Wren smiles on seeing a sure win, and frowns on seeing a sure loss.
+- Wren smiles on seeing a forced win within six rolls, and frowns on seeing a forced loss.
 - Any 64-bit integer is a yard number. A random one is from 1 to 9999, and is shown in the title.
-- Commands may be in any case. `north`, `up` and the like work too, as do `h`, `?` and `q`.
+- Commands may be in any case. `north`, `up` and the like work too, as do `u` for undo, `h` and
+  `?` for help, and `q`.
 - A refused roll, or a line that isn't a command, costs no turn.
-- Quitting, or the end of the input, leaves with no winner and no thaw.
+- A sure win means that you can win whatever Wren does, looking all the way to the bell. It can come
+  back when Wren slips. Your turns count from 1, leaving out any that were taken back.
+- `hint` costs no turn, and answers in one line within a second. It names the rolls in the order
+  north, east, south, west. If there are none, it says how many take-backs lead to your last sure
+  win.
+- `undo` takes back your last roll and Wren's reply, as far back as the start. A finished game stays
+  finished.
+- `--rolls` makes your first rolls, from n, e, s and w in either case. They're told as in play, with
+  no boards or prompts between, and can be taken back. No letters is the same as no option, even
+  without `--yard`.
+- `--rolls` is a wrong option if `--yard` is missing, a letter is something else, or a roll is
+  refused or follows the end of the game. Only a message on standard error is printed then.
+- Quitting, or the end of the input, leaves with no winner and no thaw. If any rolls stand, you're
+  also given the command line that goes on from there.
+- After a loss, you're told the latest turn that you began with a sure win, what you rolled, and the
+  command line that leads back to that turn.
+- After a win with any hint or take-back, you're told how many of each. Every hint counts, and every
+  undo that took something back. An undo lowers neither count, and `--rolls` adds to neither.
 - The thaw names all who pushed, and gives the goodbyes of the first and the last child to join.
 - The exit code is 0 whether you win, lose or quit, 1 if the input can't be read, 2 for a wrong
   option, 101 if the output can't be written, and 141 if its pipe is closed.
