@@ -3,7 +3,7 @@ import cli
 import io
 import ./commands
 import ./game { Game }
-import ./rival
+import ./history { History, after_turn }
 import ./snowfall
 import ./story
 import ./thaw
@@ -39,71 +39,57 @@ fn random_yard() -> Int {
 }
 
 fn play(yard_number: Int) {
-  var input = io.stdin(), game = snowfall.new_game(yard_number)
+  var input = io.stdin(), history = History.new(snowfall.new_game(yard_number))
   Console.print(story.opening(yard_number))
 
-  while game.ending() is none {
-    match game.turn() {
-      :you => if not your_turn(edit game, edit input) {
-        Console.print(story.leaving(yard_number))
-        return
-      }
-      :rival => rival_turn(edit game)
+  while history.game.ending() is none {
+    if not your_turn(edit history, edit input) {
+      Console.print(story.leaving(yard_number))
+      return
     }
   }
 
+  game = history.game
   Console.print("\n{view.map(game)}\n{view.numbers(game)}\n\n{story.result(game)}")
   Console.print("\n{thaw.tell(game)}")
   if game.winner() == :rival { Console.print("\n{story.another_try(yard_number)}") }
 }
 
-spec fn is_one_roll(before: Game, after: Game) -> Bool {
-  any direction: Direction { before.after(direction) == after }
+spec fn is_one_turn(before: Game, after: Game) -> Bool {
+  any direction: Direction { after_turn(before, direction) == after }
 }
 
 // Asks until you make a roll. Returns false if you quit, or the input ends.
-fn your_turn(edit game: Game, edit input: io.Reader) -> Bool {
-  proved require game.turn() == :you and game.ending() is none
-  claim if succeeds and result { is_one_roll(old game, game) } else { game == old game }
+fn your_turn(edit history: History, edit input: io.Reader) -> Bool {
+  proved require history.game.turn() == :you and history.game.ending() is none
+  claim if succeeds and result {
+    is_one_turn(old history.game, history.game)
+  } else {
+    history == old history
+  }
 
   // You're never asked for a roll without both numbers in front of you.
   claim before io.Reader.read_line(_) {
-    last Console.print(line) returned _ and line == view.prompt(old game)
+    last Console.print(line) returned _ and line == view.prompt(old history.game)
   }
 
-  Console.print("\n{view.board(game)}")
-  before = game
+  Console.print("\n{view.board(history.game)}")
   loop {
-    Console.print(view.prompt(game))
+    Console.print(view.prompt(history.game))
     line = input.read_line() else return false
     match commands.parse(line) {
       some(:roll(direction)) => {
-        game.roll(direction) catch reason {
+        turn = history.roll(direction) catch reason {
           Console.print(story.refusal(reason))
           continue
         }
 
-        Console.print("\n{story.roll(before, direction, game)}")
+        Console.print("\n{story.turn(turn)}")
         return true
       }
-      some(:help) => Console.print("\n{story.rules()}\n\n{view.board(game)}")
+      some(:help) => Console.print("\n{story.rules()}\n\n{view.board(history.game)}")
       some(:quit) => return false
       none => Console.print(story.what_to_type)
     }
   }
-}
-
-fn rival_turn(edit game: Game) {
-  proved require game.turn() == :rival and game.ending() is none
-  claim is_one_roll(old game, game)
-
-  // The rival misses no win and no trap that's within six rolls, this one included.
-  claim rival.can_win(game, :rival, 5) == rival.can_win(old game, :rival, 6)
-  claim rival.can_win(game, :you, 5) == rival.can_win(old game, :you, 6)
-
-  plan = rival.plan(game) else panic("there's a roll to make until the game is over")
-  next = game.after(plan.direction) else panic("a planned roll is never refused")
-  Console.print(story.roll(game, plan.direction, next))
-  game = next
-  if game.ending() is none and story.rival_mood(plan.outlook) is some(mood) { Console.print(mood) }
 }

@@ -1,6 +1,7 @@
 // These tests run the real main on a simulated machine.
 import server/scenarios { becomes_true, run_command, start_command }
 import ./referee { check_game }
+import ./rival
 import ./yard { Side }
 
 fn with_game(scene: fn()) { scenarios.run(main, autostart: false, scene) }

@@ -1,6 +1,7 @@
 // What's said as the day goes by.
 import ./children { rival_name }
 import ./game { Game, Refusal, snow_per_pusher }
+import ./history { Turn }
 import ./rival { Outlook }
 import ./snowfall { min_drift_depth }
 import ./view { hands, whose }
@@ -32,8 +33,20 @@ pub fn rules() -> Text {
     """
 }
 
+// Tells of your roll and any reply.
+pub fn turn(played: Turn) -> Text {
+  var told = roll(played.before, played.direction, played.rolled)
+  reply = played.reply else return told
+  told += "\n{roll(played.rolled, reply.direction, played.after)}"
+  if played.after.ending() is none and rival_mood(reply.outlook) is some(mood) {
+    told += "\n{mood}"
+  }
+
+  told
+}
+
 // Tells of the roll that took the game from `before` to `after`.
-pub fn roll(before: Game, direction: Direction, after: Game) -> Text {
+fn roll(before: Game, direction: Direction, after: Game) -> Text {
   patch = before.patch(after.ball)
   who: Text = match before.turn() {
     :you => "You roll"
@@ -54,7 +67,7 @@ pub fn roll(before: Game, direction: Direction, after: Game) -> Text {
 }
 
 // The rival can't keep a straight face about how the game looks.
-pub table rival_mood(outlook: Outlook) -> Text? {
+table rival_mood(outlook: Outlook) -> Text? {
   :winning => "{rival_name} is trying not to smile."
   :losing  => "{rival_name} counts on mittened fingers, frowns, and counts again."
   :unclear => none

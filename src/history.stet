@@ -1,0 +1,65 @@
+// The turns that have been played, each of which is your roll and the rival's reply.
+import ./game { Game }
+import ./rival { Plan }
+import ./yard { Direction }
+
+pub data Turn {
+  before: Game,
+  direction: Direction,
+  rolled: Game,  // between your roll and the reply
+  reply: Plan?,  // none if your roll ended the game
+  after: Game,
+}
+
+// The game after your roll and any reply, or none if your roll would be refused.
+pub spec fn after_turn(game: Game, direction: Direction) -> Game? {
+  rolled = try game.after(direction)
+  reply = rival.plan(rolled) else return rolled
+  rolled.after(reply.direction)
+}
+
+pub type History { pub readonly game: Game, pub readonly turns: List<Turn> = [] }
+  // The rival replies at once, so the game only ever waits for you.
+  claim @game.ending() is not none or @game.turn() == :you
+
+pub fn History.new(opening: Game) -> History {
+  proved require opening.turn() == :you
+  claim result.game == opening and result.turns.is_empty()
+
+  History { game: opening }
+}
+
+// Makes your roll, and then the rival's unless the game is over.
+pub fn History.roll(edit self, direction: Direction) -> Turn {
+  claim succeeds == ((old @game).after(direction) is not none)
+  claim if fails { identical(self, old self) }
+  claim if succeeds { @game == after_turn(old @game, direction) }
+  claim if succeeds {
+    @turns == old @turns + [result]
+      and result.before == old @game
+      and result.direction == direction
+      and result.after == @game
+  }
+
+  var rolled = @game
+  rolled.roll(direction)
+  var turn = Turn { before: @game, direction, rolled, reply: none, after: rolled }
+  if rolled.ending() is none { turn.reply = rival_turn(edit turn.after) }
+
+  @game = turn.after
+  @turns.push(turn)
+  turn
+}
+
+fn rival_turn(edit game: Game) -> Plan {
+  proved require game.turn() == :rival and game.ending() is none
+  claim rival.plan(old game) == result and (old game).after(result.direction) == game
+
+  // The rival misses no win and no trap that's within six rolls, this one included.
+  claim rival.can_win(game, :rival, 5) == rival.can_win(old game, :rival, 6)
+  claim rival.can_win(game, :you, 5) == rival.can_win(old game, :you, 6)
+
+  plan = rival.plan(game) else panic("there's a roll to make until the game is over")
+  game.roll(plan.direction) catch _ { panic("a planned roll is never refused") }
+  plan
+}

@@ -1,0 +1,27 @@
+import ./yards { drawn, rolled }
+
+fn sample() -> Game { drawn(["", "", "0 0 5", "0 0 9"]) }
+
+test "a turn is your roll and the rival's reply" {
+  var history = History.new(sample())
+  turn = history.roll(:west)
+  expect turn == Turn {
+    before: sample(),
+    direction: :west,
+    rolled: rolled(sample(), "w"),
+    reply: Plan { direction: :south, outlook: :winning },
+    after: rolled(sample(), "ws"),
+  }
+
+  expect history.turns == [turn]
+  expect history.game == turn.after
+}
+
+test "a roll that ends the game gets no reply, and no turn follows it" {
+  opening = drawn(["", "", "0 0 5", "0 9"])
+  var history = History.new(rolled(opening, "ww"))
+  expect history.roll(:south).reply is none
+  expect history.game == rolled(opening, "wws")
+  expect history.roll(:south) fails :game_over
+  expect history.turns.size == 1
+}
