@@ -21,6 +21,7 @@ pub spec fn after_turn(game: Game, direction: Direction) -> Game? {
 pub type History { pub readonly game: Game, pub readonly turns: List<Turn> = [] }
   // The rival replies at once, so the game only ever waits for you.
   claim @game.ending() is not none or @game.turn() == :you
+  claim every turn in @turns { turn.before.turn() == :you and turn.before.ending() is none }
 
 pub fn History.new(opening: Game) -> History {
   proved require opening.turn() == :you
@@ -48,6 +49,22 @@ pub fn History.roll(edit self, direction: Direction) -> Turn {
 
   @game = turn.after
   @turns.push(turn)
+  turn
+}
+
+// Takes back the last turn and returns it, or returns none if there's nothing to take back.
+pub fn History.take_back(edit self) -> Turn? {
+  // A finished game stays finished.
+  proved require @game.ending() is none
+  claim result == (old @turns).last()
+  claim if result is some(turn) {
+    @turns + [turn] == old @turns and @game == turn.before
+  } else {
+    identical(self, old self)
+  }
+
+  turn = try @turns.pop()
+  @game = turn.before
   turn
 }
 

@@ -59,11 +59,17 @@ spec fn is_one_turn(before: Game, after: Game) -> Bool {
   any direction: Direction { after_turn(before, direction) == after }
 }
 
-// Asks until you make a roll. Returns false if you quit, or the input ends.
+spec fn is_one_take_back(before: History, after: History) -> Bool {
+  before.turns.last() is some(turn)
+    and after.turns + [turn] == before.turns
+    and after.game == turn.before
+}
+
+// Asks until you make a roll or take one back. Returns false if you quit, or the input ends.
 fn your_turn(edit history: History, edit input: io.Reader) -> Bool {
   proved require history.game.turn() == :you and history.game.ending() is none
   claim if succeeds and result {
-    is_one_turn(old history.game, history.game)
+    is_one_turn(old history.game, history.game) or is_one_take_back(old history, history)
   } else {
     history == old history
   }
@@ -85,6 +91,15 @@ fn your_turn(edit history: History, edit input: io.Reader) -> Bool {
         }
 
         Console.print("\n{story.turn(turn)}")
+        return true
+      }
+      some(:undo) => {
+        turn = history.take_back() else {
+          Console.print(story.nothing_to_take_back)
+          continue
+        }
+
+        Console.print("\n{story.take_back(turn)}")
         return true
       }
       some(:help) => Console.print("\n{story.rules()}\n\n{view.board(history.game)}")

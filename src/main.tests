@@ -143,11 +143,29 @@ fn refereed(yard_number: Int, input: Str) -> Text {
   run.stdout
 }
 
-type Word = north | east | south | west | help | sledge
+type Word = north | east | south | west | undo | help | sledge
 
 test "the referee accepts any game" (yard_number: Int, typed: List<Word>) with scenarios {
   input = typed.map(word => "{word.name}\n").join("") + rolls_to_the_end
   with_game(() => _ = refereed(yard_number, input))
+}
+
+test "a game can be taken back to its start, and no further" with scenarios {
+  with_game(() => {
+    output = refereed(551, "w\nw\nn\nu\nu\nu\nu\n{rolls_to_the_end}")
+    expect lines_with(output, "take back") == [
+      "You take back your roll north, and Wren's roll east.",
+      "You take back your roll west, and Wren's roll north.",
+      "You take back your roll west, and Wren's roll south.",
+      "There's nothing to take back.",
+    ]
+  })
+}
+
+test "a finished game stays finished" with scenarios {
+  // Your roll ends the first game, and Wren's ends the second.
+  rolls = each("s\nw\n", "w\ne\n")
+  with_game(() => { expect refereed(1, "{rolls}undo\n") == refereed(1, rolls) })
 }
 
 test "the referee accepts a game that you win" with scenarios {

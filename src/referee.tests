@@ -142,7 +142,7 @@ fn Referee.check_board(self, edit printed: Lines) {
   }
 }
 
-const what_to_type = "Type n, e, s or w to roll, or help or quit."
+const what_to_type = "Type n, e, s or w to roll, or undo, help or quit."
 
 // Passes over the opening or the help, both of which end by saying what to type.
 fn skip_rules(edit printed: Lines) {
@@ -161,6 +161,32 @@ fn Referee.roll(edit self, who: Str, way: Way, edit printed: Lines) {
   printed.next_is("{who} it {way.name}, {through}. {next.hands()}.")
   if not spot.name.is_empty() { expect printed.next().starts_with("  {spot.name} ") }
   self = next
+}
+
+// The way that the ball went on this roll, counting both players' from 0.
+fn Referee.way_of(self, roll: Int) -> Way {
+  (from, to) = (@path[roll], @path[roll + 1])
+  Way.all.first_where(way => (from.0 + way.x, from.1 + way.y) == to) else panic("the ball jumped")
+}
+
+// The game as it was when this turn of yours began, played again from the first map.
+fn Referee.at_turn(self, turn: Int) -> Referee {
+  var then = Referee { first_map: @first_map }
+  for roll in 0..2 * (turn - 1) {
+    then = then.after(@way_of(roll)) else panic("it was refused")
+  }
+
+  then
+}
+
+fn Referee.turn(self) -> Int { @rolls() / 2 + 1 }
+
+fn Referee.take_back(edit self, edit printed: Lines) {
+  (yours, wrens) = (@way_of(@rolls() - 2), @way_of(@rolls() - 1))
+  printed.next_is("")
+  printed.next_is("You take back your roll {yours.name}, and Wren's roll {wrens.name}.")
+  self = @at_turn(@turn() - 1)
+  @check_board(edit printed)
 }
 
 fn Referee.your_turn(edit self, edit typed: Lines, edit printed: Lines) {
@@ -182,6 +208,12 @@ fn Referee.your_turn(edit self, edit typed: Lines, edit printed: Lines) {
           "There's a wall that way."
         }
       )
+    } else if word == "undo" or word == "u" {
+      if @rolls() == 0 {
+        printed.next_is("There's nothing to take back.")
+      } else {
+        @take_back(edit printed)
+      }
     } else if word == "help" {
       skip_rules(edit printed)
       @check_board(edit printed)

@@ -7,7 +7,8 @@ import ./snowfall { min_drift_depth }
 import ./view { hands, whose }
 import ./yard { Direction }
 
-pub const what_to_type = "Type n, e, s or w to roll, or help or quit."
+pub const what_to_type = "Type n, e, s or w to roll, or undo, help or quit."
+pub const nothing_to_take_back = "There's nothing to take back."
 
 pub fn opening(yard_number: Int) -> Text {
   """
@@ -77,6 +78,11 @@ pub table refusal(reason: Refusal) -> Str {
   :wall               => "There's a wall that way."
   :pushers_in_the_way => "It can't go straight back: everyone is standing there."
   :game_over          => "The ball has stopped for good."
+}
+
+pub fn take_back(played: Turn) -> Text {
+  reply = played.reply else panic("a finished game stays finished")
+  "You take back your roll {played.direction.name}, and {rival_name}'s roll {reply.direction.name}."
 }
 
 pub fn result(game: Game) -> Text {
