@@ -1,7 +1,7 @@
 // What you can type at the prompt.
 import ./yard { Direction }
 
-pub type Command = roll(Direction) | undo | help | quit
+pub type Command = roll(Direction) | hint | undo | help | quit
 
 // Returns none for anything that isn't a command. Case and surrounding spaces don't matter.
 pub fn parse(line: [u8]) -> Command? {
@@ -14,6 +14,7 @@ table from_word(word: Str) -> Command? {
   "e" or "east" or "right" => :roll(:east)
   "s" or "south" or "down" => :roll(:south)
   "w" or "west" or "left"  => :roll(:west)
+  "hint"                   => :hint
   "u" or "undo"            => :undo
   "h" or "help" or "?"     => :help
   "q" or "quit"            => :quit
@@ -37,6 +38,7 @@ test "an arrow's name rolls the way that it points on the map" {
   expect parse(word.upper_ascii()) == :roll(direction)
 }
 
+expect parse(each("hint", "HINT")) == :hint
 expect parse(each("u", "U", "undo", "Undo")) == :undo
 expect parse(each("h", "help", "HELP", "?")) == :help
 expect parse(each("q", "quit", "Quit")) == :quit

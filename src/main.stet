@@ -3,6 +3,7 @@ import cli
 import io
 import ./commands
 import ./game { Game }
+import ./hints
 import ./history { History, after_turn }
 import ./snowfall
 import ./story
@@ -93,6 +94,7 @@ fn your_turn(edit history: History, edit input: io.Reader) -> Bool {
         Console.print("\n{story.turn(turn)}")
         return true
       }
+      some(:hint) => Console.print(story.hint(hints.hint(history)))
       some(:undo) => {
         turn = history.take_back() else {
           Console.print(story.nothing_to_take_back)

@@ -143,7 +143,7 @@ fn refereed(yard_number: Int, input: Str) -> Text {
   run.stdout
 }
 
-type Word = north | east | south | west | undo | help | sledge
+type Word = north | east | south | west | hint | undo | help | sledge
 
 test "the referee accepts any game" (yard_number: Int, typed: List<Word>) with scenarios {
   input = typed.map(word => "{word.name}\n").join("") + rolls_to_the_end
@@ -159,6 +159,14 @@ test "a game can be taken back to its start, and no further" with scenarios {
       "You take back your roll west, and Wren's roll south.",
       "There's nothing to take back.",
     ]
+  })
+}
+
+test "a hint costs no turn, and its count of take-backs leads to a sure win" with scenarios {
+  with_game(() => {
+    output = refereed(551, "w\nw\nn\nhint\nu\nu\nhint\n{rolls_to_the_end}")
+    expect lines_with(output, "sure win")[..2]
+      == ["There's no sure win from here. Your last was 2 turns back.", "A sure win lies south."]
   })
 }
 

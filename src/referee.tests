@@ -142,7 +142,7 @@ fn Referee.check_board(self, edit printed: Lines) {
   }
 }
 
-const what_to_type = "Type n, e, s or w to roll, or undo, help or quit."
+const what_to_type = "Type n, e, s or w to roll, or hint, undo, help or quit."
 
 // Passes over the opening or the help, both of which end by saying what to type.
 fn skip_rules(edit printed: Lines) {
@@ -189,6 +189,30 @@ fn Referee.take_back(edit self, edit printed: Lines) {
   @check_board(edit printed)
 }
 
+// The latest turn up to this one that you began with a sure win.
+fn Referee.last_sure_turn(self, latest: Int) -> Int {
+  var turn = latest
+  while not @at_turn(turn).is_sure("your", 20) {
+    turn -= 1
+    expect turn >= 1
+  }
+
+  turn
+}
+
+fn Referee.hint(self) -> Text {
+  names = Way.all
+    .filter(way => @after(way) is some(next) and next.is_sure("your", 20))
+    .map(way => "{way.name}")
+  if names is [only] { return "A sure win lies {only}." }
+  if names is [.., last] {
+    return "A sure win lies {names[..names.size - 1].join(", ")} or {last}."
+  }
+
+  back = @turn() - @last_sure_turn(@turn() - 1)
+  "There's no sure win from here. Your last was {back} turn{if back > 1 { "s" } else { "" }} back."
+}
+
 fn Referee.your_turn(edit self, edit typed: Lines, edit printed: Lines) {
   @check_board(edit printed)
   loop {
@@ -208,6 +232,8 @@ fn Referee.your_turn(edit self, edit typed: Lines, edit printed: Lines) {
           "There's a wall that way."
         }
       )
+    } else if word == "hint" {
+      printed.next_is(@hint())
     } else if word == "undo" or word == "u" {
       if @rolls() == 0 {
         printed.next_is("There's nothing to take back.")

@@ -86,6 +86,14 @@ pub fn can_force_win(game: Game, depth: Int) -> Bool {
   score(game, depth, win - 1, win) >= win
 }
 
+// Whether the other player can win within `depth` rolls, whatever the one whose turn it is does.
+pub fn is_forced_to_lose(game: Game, depth: Int) -> Bool {
+  require depth >= 0
+  claim result == can_win(game, game.turn().other(), depth)
+
+  score(game, depth, -win, -win + 1) <= -win
+}
+
 fn outlook_of(value: Int) -> Outlook {
   if value >= win { :winning } else if value <= -win { :losing } else { :unclear }
 }

@@ -12,6 +12,7 @@ fn check_against_model(game: Game) {
     expect surely_wins(next, me, depth - 1) == surely_wins(game, me, depth)
     expect surely_wins(next, me.other(), depth - 1) == surely_wins(game, me.other(), depth)
     expect can_force_win(game, depth) == surely_wins(game, me, depth)
+    expect is_forced_to_lose(game, depth) == surely_wins(game, me.other(), depth)
   }
 
   expect (chosen.outlook == :winning) == surely_wins(game, me, 6)

@@ -1,13 +1,14 @@
 // What's said as the day goes by.
 import ./children { rival_name }
 import ./game { Game, Refusal, snow_per_pusher }
+import ./hints { Hint }
 import ./history { Turn }
 import ./rival { Outlook }
 import ./snowfall { min_drift_depth }
 import ./view { hands, whose }
 import ./yard { Direction }
 
-pub const what_to_type = "Type n, e, s or w to roll, or undo, help or quit."
+pub const what_to_type = "Type n, e, s or w to roll, or hint, undo, help or quit."
 pub const nothing_to_take_back = "There's nothing to take back."
 
 pub fn opening(yard_number: Int) -> Text {
@@ -78,6 +79,28 @@ pub table refusal(reason: Refusal) -> Str {
   :wall               => "There's a wall that way."
   :pushers_in_the_way => "It can't go straight back: everyone is standing there."
   :game_over          => "The ball has stopped for good."
+}
+
+pub fn hint(given: Hint) -> Text {
+  match given {
+    :rolls(directions) => "A sure win lies {any_of(directions)}."
+    :turns_back(count) =>
+      "There's no sure win from here. Your last was {count.with_noun("turn", "turns")} back."
+  }
+}
+
+// Such as "east, south or west".
+fn any_of(directions: [Direction]) -> Text {
+  var listed = ""
+  for at, direction in directions {
+    if at > 0 {
+      listed += if at == directions.size - 1 { " or " } else { ", " }
+    }
+
+    listed += direction.name
+  }
+
+  listed
 }
 
 pub fn take_back(played: Turn) -> Text {

@@ -23,3 +23,13 @@ test "the result says why the ball stopped, and who won" {
     "It's nearer to Wren's window. Wren's class wins.",
   ]
 }
+
+test "a hint is one line, however many rolls it names" {
+  expect hint(:rolls([:west])) == "A sure win lies west."
+  expect hint(:rolls([:east, :west])) == "A sure win lies east or west."
+  expect hint(:rolls([:east, :south, :west])) == "A sure win lies east, south or west."
+  expect hint(:rolls([:north, :east, :south, :west]))
+    == "A sure win lies north, east, south or west."
+  expect hint(:turns_back(1)) == "There's no sure win from here. Your last was 1 turn back."
+  expect hint(:turns_back(2)) == "There's no sure win from here. Your last was 2 turns back."
+}

@@ -1,0 +1,58 @@
+import ./plain_search { surely_wins }
+import ./snowfall
+
+fn played(yard_number: Int, rolls: [Direction]) -> History {
+  var history = History.new(snowfall.new_game(yard_number))
+  for direction in rolls { _ = history.roll(direction) }
+  history
+}
+
+test "a hint names the rolls that keep a sure win, or how far back the last one was" {
+  expect hint(played(272, [])) == :rolls([:east, :south, :west])
+  expect hint(played(551, [:west])) == :rolls([:south])
+  expect hint(played(551, [:west, :west])) == :turns_back(1)
+  expect hint(played(551, [:west, :west, :north])) == :turns_back(2)
+}
+
+test "a sure win that was lost comes back when the rival slips" {
+  expect not surely_wins(played(1546, [:south]).game, :you, 20)
+  expect surely_wins(played(1546, [:south, :east]).game, :you, 20)
+
+  expect hint(played(1546, [:south])) == :turns_back(1)
+  expect hint(played(1546, [:south, :east])) == :rolls([:west])
+  expect hint(played(1546, [:south, :east, :west, :west])) == :turns_back(1)
+  expect last_sure_turn(played(1546, [:south, :east, :west, :west, :west])) == 3
+}
+
+test "a hint agrees with a plain search" (yard_number: Int, directions: List<Direction>) {
+  var history = played(yard_number, [])
+  for direction in directions {
+    _ = history.roll(direction) catch _ { continue }
+    if history.game.ending() is not none { return }
+
+    sure = Direction.all.filter(
+      way => history.game.after(way) is some(next) and surely_wins(next, :you, 20)
+    )
+    var back = copy history, count = 0
+    while not surely_wins(back.game, :you, 20) {
+      expect back.take_back() is not none
+      count += 1
+    }
+
+    expect hint(history) == if sure.is_empty() { :turns_back(count) } else { :rolls(sure) }
+  }
+}
+
+fn wins_by_every_hint(history: History) -> Bool {
+  if history.game.winner() is some(side) { return side == :you }
+  :rolls(named) = hint(history) else return false
+  named.all(direction => {
+    var next = copy history
+    _ = next.roll(direction) catch _ { panic("a hint was refused") }
+    wins_by_every_hint(next)
+  })
+}
+
+test "following hints from the start wins, whichever named roll you take" {
+  expect wins_by_every_hint(played(each(1..=20), []))
+}
