@@ -1,4 +1,4 @@
-// What you can type at the prompt.
+// What you can type at the prompt, or after --rolls.
 import ./yard { Direction }
 
 pub type Command = roll(Direction) | hint | undo | help | quit
@@ -19,6 +19,22 @@ table from_word(word: Str) -> Command? {
   "h" or "help" or "?"     => :help
   "q" or "quit"            => :quit
   else                     => none
+}
+
+// Reads one roll from each of the letters n, e, s and w, in either case. Returns none for any
+// other.
+pub fn parse_rolls(letters: [u8]) -> List<Direction>? {
+  var rolls = List<Direction>()
+  for letter in letters { rolls.push(try from_letter(letter)) }
+  rolls
+}
+
+table from_letter(letter: u8) -> Direction? {
+  'n' or 'N' => :north
+  'e' or 'E' => :east
+  's' or 'S' => :south
+  'w' or 'W' => :west
+  else       => none
 }
 
 test "a direction is read by its name or its first letter" {
@@ -47,3 +63,7 @@ expect parse("Q") == :quit
 expect parse("") is none
 expect parse("nn") is none
 expect parse([0xff, 'n']) is none
+
+expect parse_rolls(each("nesw", "NESW")) == [Direction.north, :east, :south, :west]
+expect parse_rolls("") == []
+expect parse_rolls(each("wu", "w w", " w", "w.", "west!", "north", "é")) is none

@@ -2,9 +2,7 @@ import ./plain_search { surely_wins }
 import ./snowfall
 
 fn played(yard_number: Int, rolls: [Direction]) -> History {
-  var history = History.new(snowfall.new_game(yard_number))
-  for direction in rolls { _ = history.roll(direction) }
-  history
+  History.replay(snowfall.new_game(yard_number), rolls)
 }
 
 test "a hint names the rolls that keep a sure win, or how far back the last one was" {

@@ -30,6 +30,15 @@ pub fn History.new(opening: Game) -> History {
   History { game: opening }
 }
 
+// Plays each of these rolls of yours from the opening. Fails if any of them is refused.
+pub fn History.replay(opening: Game, rolls: [Direction]) -> History {
+  proved require opening.turn() == :you
+
+  var history = History.new(opening)
+  for direction in rolls { _ = history.roll(direction) }
+  history
+}
+
 // Makes your roll, and then the rival's unless the game is over.
 pub fn History.roll(edit self, direction: Direction) -> Turn {
   claim succeeds == ((old @game).after(direction) is not none)

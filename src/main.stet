@@ -2,7 +2,7 @@
 import cli
 import io
 import ./commands
-import ./game { Game }
+import ./game { Game, Refusal }
 import ./hints
 import ./history { History, after_turn }
 import ./snowfall
@@ -16,17 +16,35 @@ const max_random_yard = 9999
 
 // A board game in which two classes take turns rolling one snowball.
 data Options {
-  yard: Int?,  // play this yard, and not a random one
+  yard: Int?,        // play this yard, and not a random one
+  rolls: Text = "",  // make these rolls first, each n, e, s or w (needs --yard)
 }
 
-Options is cli.Cli { yard as "-y --yard NUMBER" }
+Options is cli.Cli { yard as "-y --yard NUMBER", rolls as "-r --rolls LETTERS" }
 
 fn main() -> u8 {
   options = cli.read<Options>("snowday") catch e { return cli.report(e) }
+  rolls = commands.parse_rolls(options.rolls)
+    else return wrong_option("--rolls takes only the letters n, e, s and w")
+  if options.yard is none and not rolls.is_empty() { return wrong_option("--rolls needs --yard") }
+
+  // The rolls are all made before any is told, so that a refused one leaves nothing printed.
   yard_number = options.yard else random_yard()
-  play(yard_number) catch e { return io.report(1, "snowday: {e}") }
+  history = History.replay(snowfall.new_game(yard_number), rolls) catch reason {
+    return wrong_option(wrong_roll(reason))
+  }
+
+  play(yard_number, history) catch e { return io.report(1, "snowday: {e}") }
 
   0
+}
+
+fn wrong_option(message: LogLine) -> u8 { cli.report(cli.invalid("snowday", message)) }
+
+table wrong_roll(reason: Refusal) -> LogLine {
+  :wall               => "--rolls has a roll into a wall"
+  :pushers_in_the_way => "--rolls has a roll that goes straight back"
+  :game_over          => "--rolls has a roll after the end of the game"
 }
 
 // About one yard in seven takes thought. The others can still be asked for by number.
@@ -39,9 +57,10 @@ fn random_yard() -> Int {
   }
 }
 
-fn play(yard_number: Int) {
-  var input = io.stdin(), history = History.new(snowfall.new_game(yard_number))
+fn play(yard_number: Int, take history: History) {
+  var input = io.stdin()
   Console.print(story.opening(yard_number))
+  for turn in history.turns { Console.print("\n{story.turn(turn)}") }
 
   while history.game.ending() is none {
     if not your_turn(edit history, edit input) {

@@ -136,10 +136,14 @@ test "a yard has to be a number" with scenarios {
 const rolls_to_the_end = "n\ne\ns\nw\n".repeat(10)
 
 // Returns what was printed.
-fn refereed(yard_number: Int, input: Str) -> Text {
-  run = run_command("--yard {yard_number}", input: input)
+fn refereed(yard_number: Int, input: Str, rolls: Str = "") -> Text {
+  options = if rolls.is_empty() { "" } else { " --rolls {rolls}" }
+  run = run_command("--yard {yard_number}{options}", input: input)
   expect (run.exit_code, run.stderr) == (0, "")
-  check_game(input, run.stdout)
+
+  // With --rolls, the first map is never printed.
+  opening = if rolls.is_empty() { run.stdout } else { run_command("--yard {yard_number}").stdout }
+  check_game(opening, rolls, input, run.stdout)
   run.stdout
 }
 
@@ -202,5 +206,49 @@ test "the referee accepts games that you lose, by weight and by the bell" with s
     for words in ["ENDS at Wren's", "a wall that way", "smile", "It creaks", "The bell rings"] {
       expect output.contains(words)
     }
+  })
+}
+
+test "--rolls makes your first rolls, which can be taken back" with scenarios {
+  with_game(() => {
+    output = refereed(1, "u\nu\nu\nu\nu\n{rolls_to_the_end}", rolls: "wWwN")
+    expect lines_with(output, "You take back").size == 4
+    expect lines_with(output, "There's nothing to take back.").size == 1
+    expect run_command("-y 1 -r wwwn") == run_command("--yard 1 --rolls WWWN")
+  })
+}
+
+test "--rolls can play a game to its end" with scenarios {
+  (rolls, verdict) =
+    each(("wwwnn", "Your class wins!"), ("sw", "Wren's class wins."), ("we", "Wren's class wins."))
+  with_game(() => {
+    output = refereed(1, "", rolls: rolls)
+    expect output.contains(verdict)
+    expect not output.contains("Which way?")
+  })
+}
+
+test "--rolls with no letters is the same as no option" with scenarios {
+  with_game(() => {
+    expected = run_command("--yard 8", input: "w\n")
+    expect run_command("--yard 8 --rolls=", input: "w\n") == expected
+    Random.below.answer_next(7)
+    expect run_command("--rolls=", input: "w\n") == expected
+  })
+}
+
+test "a wrong --rolls prints only its message" with scenarios {
+  (options, message) = each(
+    ("--rolls w", "--rolls needs --yard"),
+    ("--yard 1 -r wu", "--rolls takes only the letters n, e, s and w"),
+    ("--yard 1 --rolls wn", "--rolls has a roll that goes straight back"),
+    ("--yard 1 --rolls wws", "--rolls has a roll into a wall"),
+    ("--yard 1 --rolls wwwnnn", "--rolls has a roll after the end of the game"),
+    ("--yard 1 --rolls wen", "--rolls has a roll after the end of the game"),
+  )
+  with_game(() => {
+    run = run_command(options, input: "w\n")
+    expect (run.exit_code, run.stdout) == (2, "")
+    expect run.stderr == "snowday: {message} (see --help)\n"
   })
 }

@@ -312,13 +312,21 @@ fn Referee.check_ending(self, edit printed: Lines) {
   }
 }
 
-// Fails the test unless the output is that of one whole, fair game, played as the input says.
-pub fn check_game(input: Str, output: Str) {
+// Fails the test unless the output is that of one whole, fair game, played as the letters after
+// --rolls and then the input say. `opening` is any output that has the yard's first map.
+pub fn check_game(opening: Str, rolls: Str, input: Str, output: Str) {
   var typed = Lines.of(input), printed = Lines.of(output)
   expect printed.all.all(line => line.size <= 80)
 
-  var referee = Referee { first_map: Frozen.of(first_map(printed.all)) }
+  var referee = Referee { first_map: Frozen.of(first_map(opening.lines().map(line => copy line))) }
   skip_rules(edit printed)
+  for letter in rolls.lower_ascii().bytes {
+    printed.next_is("")
+    way = Way.all.first_where(way => way.name[0] == letter) else panic("that's not a direction")
+    referee.roll("You roll", way, edit printed)
+    if not referee.is_over() { referee.wrens_turn(edit printed) }
+  }
+
   while not referee.is_over() {
     referee.your_turn(edit typed, edit printed)
     if not referee.is_over() { referee.wrens_turn(edit printed) }
