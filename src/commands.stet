@@ -29,6 +29,18 @@ pub fn parse_rolls(letters: [u8]) -> List<Direction>? {
   rolls
 }
 
+// The options that start this yard and make these rolls.
+pub fn options_for(yard_number: Int, rolls: [Direction]) -> Text {
+  if rolls.is_empty() { return "--yard {yard_number}" }
+  "--yard {yard_number} --rolls {letters_for(rolls)}"
+}
+
+fn letters_for(rolls: [Direction]) -> Text {
+  var letters = ""
+  for direction in rolls { letters += direction.name[..1] }
+  letters
+}
+
 table from_letter(letter: u8) -> Direction? {
   'n' or 'N' => :north
   'e' or 'E' => :east
@@ -67,3 +79,6 @@ expect parse([0xff, 'n']) is none
 expect parse_rolls(each("nesw", "NESW")) == [Direction.north, :east, :south, :west]
 expect parse_rolls("") == []
 expect parse_rolls(each("wu", "w w", " w", "w.", "west!", "north", "é")) is none
+
+expect options_for(1, []) == "--yard 1"
+expect options_for(-5, [:north, :east, :south, :west]) == "--yard -5 --rolls nesw"

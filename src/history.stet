@@ -39,6 +39,9 @@ pub fn History.replay(opening: Game, rolls: [Direction]) -> History {
   history
 }
 
+// Your rolls that stand, in order.
+pub fn History.rolls(self) -> List<Direction> { @turns.map(turn => turn.direction) }
+
 // Makes your roll, and then the rival's unless the game is over.
 pub fn History.roll(edit self, direction: Direction) -> Turn {
   claim succeeds == ((old @game).after(direction) is not none)

@@ -64,7 +64,7 @@ fn play(yard_number: Int, take history: History) {
 
   while history.game.ending() is none {
     if not your_turn(edit history, edit input) {
-      Console.print(story.leaving(yard_number))
+      Console.print(story.leaving(yard_number, history))
       return
     }
   }
@@ -72,7 +72,7 @@ fn play(yard_number: Int, take history: History) {
   game = history.game
   Console.print("\n{view.map(game)}\n{view.numbers(game)}\n\n{story.result(game)}")
   Console.print("\n{thaw.tell(game)}")
-  if game.winner() == :rival { Console.print("\n{story.another_try(yard_number)}") }
+  if game.winner() == :rival { Console.print("\n{story.another_try(yard_number, history)}") }
 }
 
 spec fn is_one_turn(before: Game, after: Game) -> Bool {

@@ -27,7 +27,10 @@ test "a careless roll lets the rival strand the ball" with scenarios {
     ]
     expect run.stdout.contains("It's nearer to Wren's window. Wren's class wins.")
     expect run.stdout.contains("In April it's still there outside Wren's window")
-    expect run.stdout.ends_with("There was a way to win. To look for it, use --yard 1.\n")
+    expect run.stdout.ends_with(
+      "\n\nYour last sure win slipped away on your turn 2, when you rolled east.\n"
+        + "To try again from there, use --yard 1 --rolls w.\n"
+    )
   })
 }
 
@@ -43,10 +46,14 @@ test "a line that isn't a roll costs no turn, and the numbers are shown again" w
 
 test "quitting, or the end of the input, leaves with no winner" with scenarios {
   with_game(() => {
-    for input in ["", "quit\n", "w"] {
+    for (input, way_back) in [
+      ("", ""),
+      ("quit\n", ""),
+      ("w", "To go on from here, use --yard 7 --rolls w.\n"),
+    ] {
       run = run_command("-y 7", input: input)
       expect run.exit_code == 0
-      expect run.stdout.ends_with("To start this yard again, use --yard 7.\n")
+      expect run.stdout.ends_with("To start this yard again, use --yard 7.\n{way_back}")
       expect not run.stdout.contains("class wins")
     }
   })
@@ -143,7 +150,7 @@ fn refereed(yard_number: Int, input: Str, rolls: Str = "") -> Text {
 
   // With --rolls, the first map is never printed.
   opening = if rolls.is_empty() { run.stdout } else { run_command("--yard {yard_number}").stdout }
-  check_game(opening, rolls, input, run.stdout)
+  check_game(yard_number, opening, rolls, input, run.stdout)
   run.stdout
 }
 
@@ -151,7 +158,37 @@ type Word = north | east | south | west | hint | undo | help | sledge
 
 test "the referee accepts any game" (yard_number: Int, typed: List<Word>) with scenarios {
   input = typed.map(word => "{word.name}\n").join("") + rolls_to_the_end
-  with_game(() => _ = refereed(yard_number, input))
+  with_game(() => { expect refereed(yard_number, input).contains("In April") })
+}
+
+// Each board that was printed, from the top of its map to its numbers' last line.
+fn boards(output: Str) -> List<Text> {
+  output.split_text("   YOUR WINDOW").list()[1..].map(rest => copy rest.cut_text("\n\n").0)
+}
+
+test "a command line that's offered leads to the position that it speaks of" (
+  yard_number: Int,
+  typed: List<Word>,
+  is_played_out: Bool,
+) with scenarios {
+  var input = typed.map(word => "{word.name}\n").join("")
+  if is_played_out { input += rolls_to_the_end }
+  with_game(() => {
+    output = refereed(yard_number, input)
+    if output.contains("Your class wins!") { return }
+
+    // After a loss it's the board on which that turn began, and otherwise the one that you left.
+    var seen = boards(output)
+    if output.cut_text("slipped away on your turn ").1 is some(rest) {
+      turn = rest.cut(',').0.to_int() else panic("the turn has no number")
+      seen.retain(board => board.ends_with("the bell: {22 - 2 * turn}."))
+    }
+
+    offered = output.split_text(", use ").list().last() else panic("nothing was offered")
+    resumed = run_command(offered.trim_suffix(".\n"))
+    expect resumed.exit_code == 0
+    expect boards(resumed.stdout) == seen.last_items(1)
+  })
 }
 
 test "a game can be taken back to its start, and no further" with scenarios {
@@ -192,7 +229,7 @@ test "the referee accepts a game that you win" with scenarios {
     output = refereed(yard_number, input)
     expect output.contains("frowns")
     expect output.contains("Your class wins!")
-    expect not output.contains("There was a way to win.")
+    expect not output.contains("slipped away")
   })
 }
 

@@ -12,6 +12,7 @@ table Way | x: Int | y: Int {
 }
 
 type Referee {
+  yard: Int,
   first_map: Frozen<Map<Place, Spot>>,
   path: List<Place> = [(3, 2)],
   weight: Int = 1,
@@ -171,7 +172,7 @@ fn Referee.way_of(self, roll: Int) -> Way {
 
 // The game as it was when this turn of yours began, played again from the first map.
 fn Referee.at_turn(self, turn: Int) -> Referee {
-  var then = Referee { first_map: @first_map }
+  var then = Referee { yard: @yard, first_map: @first_map }
   for roll in 0..2 * (turn - 1) {
     then = then.after(@way_of(roll)) else panic("it was refused")
   }
@@ -213,16 +214,33 @@ fn Referee.hint(self) -> Text {
   "There's no sure win from here. Your last was {back} turn{if back > 1 { "s" } else { "" }} back."
 }
 
-fn Referee.your_turn(edit self, edit typed: Lines, edit printed: Lines) {
+// The options that lead to the start of this turn of yours.
+fn Referee.options_for(self, turn: Int) -> Text {
+  var letters = ""
+  for earlier in 1..turn { letters += @way_of(2 * (earlier - 1)).name[..1] }
+  if turn == 1 { "--yard {@yard}" } else { "--yard {@yard} --rolls {letters}" }
+}
+
+fn Referee.check_leaving(self, edit printed: Lines) {
+  printed.next_is("You go in to warm your hands. To start this yard again, use --yard {@yard}.")
+  if @turn() > 1 {
+    printed.next_is("To go on from here, use {@options_for(@turn())}.")
+  }
+}
+
+// Returns false if you left.
+fn Referee.your_turn(edit self, edit typed: Lines, edit printed: Lines) -> Bool {
   @check_board(edit printed)
   loop {
     printed.next_is("Which way? ({@hands()})")
-    word = typed.next()
+    if typed.is_done() { return false }
+    word = typed.next().lower_ascii()
+    if word == "quit" or word == "q" { return false }
     if Way.all.first_where(way => word == way.name or word == way.name[..1]) is some(way) {
       if @after(way) is not none {
         printed.next_is("")
         @roll("You roll", way, edit printed)
-        return
+        return true
       }
 
       printed.next_is(
@@ -307,18 +325,29 @@ fn Referee.check_ending(self, edit printed: Lines) {
   expect printed.next().ends_with("somebody else's yard.")
 
   if not is_yours(@ball()) {
+    turn = @last_sure_turn((@rolls() + 1) / 2)
+    way = @way_of(2 * (turn - 1))
     printed.next_is("")
-    expect printed.next().starts_with("There was a way to win.")
+    printed.next_is(
+      "Your last sure win slipped away on your turn {turn}, when you rolled {way.name}."
+    )
+    printed.next_is("To try again from there, use {@options_for(turn)}.")
   }
 }
 
-// Fails the test unless the output is that of one whole, fair game, played as the letters after
+// Fails the test unless the output is that of one fair game, played as the letters after
 // --rolls and then the input say. `opening` is any output that has the yard's first map.
-pub fn check_game(opening: Str, rolls: Str, input: Str, output: Str) {
+pub fn check_game(yard: Int, opening: Str, rolls: Str, input: Str, output: Str) {
   var typed = Lines.of(input), printed = Lines.of(output)
-  expect printed.all.all(line => line.size <= 80)
 
-  var referee = Referee { first_map: Frozen.of(first_map(opening.lines().map(line => copy line))) }
+  // The line for leaving has no room for a long yard number.
+  expect printed.all.all(line => line.size <= 80 or line.starts_with("You go in to warm"))
+
+  var referee = Referee {
+    yard,
+    first_map: Frozen.of(first_map(opening.lines().map(line => copy line))),
+  }
+
   skip_rules(edit printed)
   for letter in rolls.lower_ascii().bytes {
     printed.next_is("")
@@ -327,11 +356,15 @@ pub fn check_game(opening: Str, rolls: Str, input: Str, output: Str) {
     if not referee.is_over() { referee.wrens_turn(edit printed) }
   }
 
-  while not referee.is_over() {
-    referee.your_turn(edit typed, edit printed)
+  while not referee.is_over() and referee.your_turn(edit typed, edit printed) {
     if not referee.is_over() { referee.wrens_turn(edit printed) }
   }
 
-  referee.check_ending(edit printed)
+  if referee.is_over() {
+    referee.check_ending(edit printed)
+  } else {
+    referee.check_leaving(edit printed)
+  }
+
   expect printed.is_done()
 }

@@ -1,8 +1,9 @@
 // What's said as the day goes by.
 import ./children { rival_name }
+import ./commands { options_for }
 import ./game { Game, Refusal, snow_per_pusher }
-import ./hints { Hint }
-import ./history { Turn }
+import ./hints { Hint, last_sure_turn }
+import ./history { History, Turn }
 import ./rival { Outlook }
 import ./snowfall { min_drift_depth }
 import ./view { hands, whose }
@@ -123,10 +124,20 @@ pub fn result(game: Game) -> Text {
   "{why}\nIt's nearer to {whose(winner)} window. {verdict}"
 }
 
-pub fn leaving(yard_number: Int) -> Text {
-  "You go in to warm your hands. To start this yard again, use --yard {yard_number}."
+pub fn leaving(yard_number: Int, history: History) -> Text {
+  var told = "You go in to warm your hands. To start this yard again, use --yard {yard_number}."
+  if not history.turns.is_empty() {
+    told += "\nTo go on from here, use {options_for(yard_number, history.rolls())}."
+  }
+
+  told
 }
 
-pub fn another_try(yard_number: Int) -> Text {
-  "There was a way to win. To look for it, use --yard {yard_number}."
+pub fn another_try(yard_number: Int, history: History) -> Text {
+  at = last_sure_turn(history)
+  rolls = history.rolls()
+  """
+    Your last sure win slipped away on your turn {at + 1}, when you rolled {rolls[at].name}.
+    To try again from there, use {options_for(yard_number, rolls[..at])}.
+    """
 }
