@@ -6,7 +6,7 @@ import ./game { Game, Refusal }
 import ./hints
 import ./history { History, after_turn }
 import ./snowfall
-import ./story
+import ./story { Assists }
 import ./thaw
 import ./view
 import ./yard { Direction }
@@ -58,12 +58,12 @@ fn random_yard() -> Int {
 }
 
 fn play(yard_number: Int, take history: History) {
-  var input = io.stdin()
+  var input = io.stdin(), assists = Assists {}
   Console.print(story.opening(yard_number))
   for turn in history.turns { Console.print("\n{story.turn(turn)}") }
 
   while history.game.ending() is none {
-    if not your_turn(edit history, edit input) {
+    if not your_turn(edit history, edit assists, edit input) {
       Console.print(story.leaving(yard_number, history))
       return
     }
@@ -72,7 +72,11 @@ fn play(yard_number: Int, take history: History) {
   game = history.game
   Console.print("\n{view.map(game)}\n{view.numbers(game)}\n\n{story.result(game)}")
   Console.print("\n{thaw.tell(game)}")
-  if game.winner() == :rival { Console.print("\n{story.another_try(yard_number, history)}") }
+  if game.winner() == :rival {
+    Console.print("\n{story.another_try(yard_number, history)}")
+  } else if story.win_it_alone(yard_number, assists) is some(challenge) {
+    Console.print("\n{challenge}")
+  }
 }
 
 spec fn is_one_turn(before: Game, after: Game) -> Bool {
@@ -86,7 +90,7 @@ spec fn is_one_take_back(before: History, after: History) -> Bool {
 }
 
 // Asks until you make a roll or take one back. Returns false if you quit, or the input ends.
-fn your_turn(edit history: History, edit input: io.Reader) -> Bool {
+fn your_turn(edit history: History, edit assists: Assists, edit input: io.Reader) -> Bool {
   proved require history.game.turn() == :you and history.game.ending() is none
   claim if succeeds and result {
     is_one_turn(old history.game, history.game) or is_one_take_back(old history, history)
@@ -113,13 +117,17 @@ fn your_turn(edit history: History, edit input: io.Reader) -> Bool {
         Console.print("\n{story.turn(turn)}")
         return true
       }
-      some(:hint) => Console.print(story.hint(hints.hint(history)))
+      some(:hint) => {
+        assists.hints += 1
+        Console.print(story.hint(hints.hint(history)))
+      }
       some(:undo) => {
         turn = history.take_back() else {
           Console.print(story.nothing_to_take_back)
           continue
         }
 
+        assists.take_backs += 1
         Console.print("\n{story.take_back(turn)}")
         return true
       }

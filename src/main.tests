@@ -289,3 +289,22 @@ test "a wrong --rolls prints only its message" with scenarios {
     expect run.stderr == "snowday: {message} (see --help)\n"
   })
 }
+
+test "a win counts every hint, and every undo that took something back" with scenarios {
+  (rolls, input, ending) = each(
+    ("", "u\nw\nw\nw\nn\nn\n", "somebody else's yard."),
+    ("wwwn", "n\n", "somebody else's yard."),
+    ("wwwn", "hint\nhint\nn\n", "Hints: 2, take-backs: 0. To win it alone, use --yard 1."),
+    ("wwwn", "u\nn\nn\n", "Hints: 0, take-backs: 1. To win it alone, use --yard 1."),
+    (
+      "n",
+      "hint\nu\nu\nw\nhint\nu\nw\nw\nw\nn\nn\n",
+      "Hints: 2, take-backs: 2. To win it alone, use --yard 1.",
+    ),
+  )
+  with_game(() => {
+    output = refereed(1, input, rolls: rolls)
+    expect output.contains("Your class wins!")
+    expect output.ends_with("{ending}\n")
+  })
+}

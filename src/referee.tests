@@ -17,6 +17,8 @@ type Referee {
   path: List<Place> = [(3, 2)],
   weight: Int = 1,
   friends: List<Text> = [],
+  hints: Int = 0,
+  take_backs: Int = 0,
 }
 
 fn Referee.rolls(self) -> Int { @path.size - 1 }
@@ -186,7 +188,7 @@ fn Referee.take_back(edit self, edit printed: Lines) {
   (yours, wrens) = (@way_of(@rolls() - 2), @way_of(@rolls() - 1))
   printed.next_is("")
   printed.next_is("You take back your roll {yours.name}, and Wren's roll {wrens.name}.")
-  self = @at_turn(@turn() - 1)
+  self = Referee { ..@at_turn(@turn() - 1), hints: @hints, take_backs: @take_backs + 1 }
   @check_board(edit printed)
 }
 
@@ -252,6 +254,7 @@ fn Referee.your_turn(edit self, edit typed: Lines, edit printed: Lines) -> Bool 
       )
     } else if word == "hint" {
       printed.next_is(@hint())
+      @hints += 1
     } else if word == "undo" or word == "u" {
       if @rolls() == 0 {
         printed.next_is("There's nothing to take back.")
@@ -332,6 +335,11 @@ fn Referee.check_ending(self, edit printed: Lines) {
       "Your last sure win slipped away on your turn {turn}, when you rolled {way.name}."
     )
     printed.next_is("To try again from there, use {@options_for(turn)}.")
+  } else if @hints + @take_backs > 0 {
+    printed.next_is("")
+    printed.next_is(
+      "Hints: {@hints}, take-backs: {@take_backs}. To win it alone, use --yard {@yard}."
+    )
   }
 }
 

@@ -12,6 +12,9 @@ import ./yard { Direction }
 pub const what_to_type = "Type n, e, s or w to roll, or hint, undo, help or quit."
 pub const nothing_to_take_back = "There's nothing to take back."
 
+// How often you were helped. A take-back lowers neither count.
+pub data Assists { hints: Int = 0, take_backs: Int = 0 }
+
 pub fn opening(yard_number: Int) -> Text {
   """
     THE LAST SNOW DAY (yard {yard_number})
@@ -140,4 +143,11 @@ pub fn another_try(yard_number: Int, history: History) -> Text {
     Your last sure win slipped away on your turn {at + 1}, when you rolled {rolls[at].name}.
     To try again from there, use {options_for(yard_number, rolls[..at])}.
     """
+}
+
+// Returns none if you've won it alone already.
+pub fn win_it_alone(yard_number: Int, assists: Assists) -> Text? {
+  if assists == Assists {} { return none }
+  "Hints: {assists.hints}, take-backs: {assists.take_backs}. "
+    + "To win it alone, use --yard {yard_number}."
 }
