@@ -16,3 +16,12 @@ code=0
 test "$code" = 1
 test "$(cat errors)" = "snowday: \"standard input\": it's a folder"
 test "$(tail -n 1 out)" = 'Which way? (Pushers: 2, needed: 1)'
+
+# Letters that aren't text, and far more than any game has, are only a wrong --rolls.
+for rolls in "$(printf 'w\377')" "$(head -c 100000 /dev/zero | tr '\0' w)"; do
+  code=0
+  "$PROGRAM" --yard 1 --rolls "$rolls" < /dev/null > out 2> errors || code=$?
+  test "$code" = 2
+  test ! -s out
+  grep -q -e --rolls errors
+done
