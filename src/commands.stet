@@ -24,6 +24,12 @@ table from_word(word: Str) -> Command? {
 // Reads one roll from each of the letters n, e, s and w, in either case. Returns none for any
 // other.
 pub fn parse_rolls(letters: [u8]) -> List<Direction>? {
+  claim (result is none) == letters.any(letter => from_letter(letter) is none)
+  claim if result is some(rolls) {
+    rolls.size == letters.size
+      and every at in 0..rolls.size { from_letter(letters[at]) == rolls[at] }
+  }
+
   var rolls = List<Direction>()
   for letter in letters { rolls.push(try from_letter(letter)) }
   rolls
@@ -36,6 +42,8 @@ pub fn options_for(yard_number: Int, rolls: [Direction]) -> Text {
 }
 
 fn letters_for(rolls: [Direction]) -> Text {
+  claim parse_rolls(result) == rolls
+
   var letters = ""
   for direction in rolls { letters += direction.name[..1] }
   letters

@@ -54,3 +54,15 @@ pub fn last_sure_turn(history: History) -> Int {
   history.turns.find_last_where(turn => has_sure_win(turn.before))
     else panic("every yard begins with a sure win")
 }
+
+// If every roll of yours was one that a hint names, you still have a sure win. So there's another
+// hint to follow until the game is over, and then you've won.
+pub proof fn following_hints_wins(history: History) {
+  require is_sure_win(history.opening)
+  require every turn in history.turns {
+    turn.before.after(turn.direction) is some(next) and is_sure_win(next)
+  }
+
+  claim is_sure_win(history.game)
+  claim if history.game.ending() is not none { history.game.winner() == :you }
+}

@@ -18,25 +18,60 @@ pub spec fn after_turn(game: Game, direction: Direction) -> Game? {
   rolled.after(reply.direction)
 }
 
-pub type History { pub readonly game: Game, pub readonly turns: List<Turn> = [] }
+// The game after these rolls of yours and the replies, or none if one of them would be refused.
+pub spec fn position(opening: Game, rolls: [Direction]) -> Game? {
+  last = rolls.last() else return opening
+  after_turn(try position(opening, rolls[..rolls.size - 1]), last)
+}
+
+pub type History {
+  pub readonly opening: Game,
+  pub readonly game: Game,
+  pub readonly turns: List<Turn> = [],
+}
   // The rival replies at once, so the game only ever waits for you.
   claim @game.ending() is not none or @game.turn() == :you
   claim every turn in @turns { turn.before.turn() == :you and turn.before.ending() is none }
 
+  // Your rolls that stand lead to the game as it is, and the earlier ones to each turn's start.
+  claim position(@opening, @turns.map(turn => turn.direction)) == @game
+  claim every at in 0..@turns.size {
+    position(@opening, @turns.map(turn => turn.direction)[..at]) == @turns[at].before
+  }
+
 pub fn History.new(opening: Game) -> History {
   proved require opening.turn() == :you
-  claim result.game == opening and result.turns.is_empty()
+  claim result.opening == opening and result.game == opening and result.turns.is_empty()
 
-  History { game: opening }
+  History { opening, game: opening }
 }
 
 // Plays each of these rolls of yours from the opening. Fails if any of them is refused.
 pub fn History.replay(opening: Game, rolls: [Direction]) -> History {
   proved require opening.turn() == :you
+  claim succeeds == (position(opening, rolls) is not none)
+  claim if succeeds {
+    result.opening == opening
+      and result.rolls() == rolls
+      and result.game == position(opening, rolls)
+  }
 
   var history = History.new(opening)
-  for direction in rolls { _ = history.roll(direction) }
+  for at, direction in rolls {
+    invariant history.opening == opening and history.rolls() == rolls[..at]
+
+    proof a_refusal_is_final(opening, rolls, at + 1)
+    _ = history.roll(direction)
+  }
+
   history
+}
+
+proof fn a_refusal_is_final(opening: Game, rolls: [Direction], count: Int) {
+  require 0 <= count <= rolls.size
+  claim if position(opening, rolls[..count]) is none { position(opening, rolls) is none }
+
+  if count < rolls.size { a_refusal_is_final(opening, rolls[..rolls.size - 1], count) }
 }
 
 // Your rolls that stand, in order.
@@ -78,6 +113,16 @@ pub fn History.take_back(edit self) -> Turn? {
   turn = try @turns.pop()
   @game = turn.before
   turn
+}
+
+// Whatever the roll, taking it back leaves no trace in the game or in its history.
+pub fn a_take_back_leaves_no_trace(history: History, direction: Direction) -> Bool {
+  claim result
+
+  var changed = copy history
+  _ = changed.roll(direction) catch _ { return true }
+  if changed.game.ending() is not none { return true }
+  changed.take_back() is not none and changed == history
 }
 
 fn rival_turn(edit game: Game) -> Plan {
