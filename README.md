@@ -5,9 +5,10 @@ for everybody. You and Wren, from the other class, take turns rolling it one squ
 snow and children as it goes, and once it's too heavy for the hands behind it, the nearer window
 wins.
 
-    stet release -o out/snowday    # builds it
-    out/snowday                    # plays a random yard
-    out/snowday --yard 1           # plays this one
+    stet release -o out/snowday        # builds it
+    out/snowday                        # plays a random yard
+    out/snowday --yard 1               # plays this one
+    out/snowday --yard 1 --rolls ww    # makes your first two rolls for you
 
 ```
    YOUR WINDOW
@@ -29,7 +30,7 @@ Steps to your window: 5, to Wren's: 4. Rolls until the bell: 20.
 ```
 
 ## How to play
-Type `n`, `e`, `s` or `w` and press Enter, or `help` or `quit`.
+Type `n`, `e`, `s` or `w` and press Enter, or `hint`, `undo`, `help` or `quit`.
 
 - You go first. The ball `(@)` goes any way but straight back, where the pushers `ooo` are standing.
 - It takes all the snow on the square that it rolls onto, and a child who's there joins the push.
@@ -41,6 +42,11 @@ So steer toward friends to keep it going, or into a drift `^9^` to strand it. Wr
 ahead, and can't keep a straight face. Every yard can be won. A random one takes some thought, but
 one that you ask for by number may be easy.
 
+If you're stuck, `hint` names the rolls that keep a *sure win*, one that Wren can't stop, or says
+how many turns back you last had one. `undo` takes back your last roll and Wren's reply, until the
+game is over. When you leave or lose, you're given the options that lead back in. When you win with
+hints or take-backs, you're told how many.
+
 ## What's proved
 - Snow on the ground and snow in the ball always make the same total.
 - Before the bell, there's a roll to make exactly when there are enough pushers: the ball weighs at
@@ -50,8 +56,9 @@ one that you ask for by number may be easy.
   that square's snow and child, and touches no other square.
 - No yard has the same child twice, and each is always either waiting or pushing. So nobody joins
   twice or goes missing.
-- You go first, and each turn, yours or Wren's, is one roll that the rules allow, unless you leave.
-  No roll follows the twentieth.
+- You go first, and each turn is one roll of yours and, unless that ends the game, one of Wren's,
+  both as the rules allow. The only other change to a game is to take back a whole turn. No roll
+  follows the twentieth.
 - A finished game has a winner, whose window is strictly fewer rolls away. The north-west half of
   the yard is yours.
 - Wren finds a roll whenever the game goes on. It keeps any sure win that's within six rolls, and
@@ -59,6 +66,16 @@ one that you ask for by number may be easy.
 - Every yard that you're given can be won, whatever Wren does. You can't force a win in under nine
   rolls, and no first roll lets Wren force one in the first four. This is checked each time that a
   yard is made, by a search that's proved right, and a yard that fails is thrown away.
+- A hint finds exactly the rolls that keep a sure win, in the order north, east, south, west. If
+  there are none, it counts the turns back to the latest that you began with one, which is also the
+  turn that's found after a loss. Putting these into words is only tested.
+- If you start with a sure win, as every yard does, and only make rolls that a hint finds, there's
+  always another until the game is over, and then you've won.
+- A take-back puts the whole game as it was when your last turn began: the snow, the children, the
+  pushers and the bell. A finished game is never taken back.
+- Replaying your rolls that stand from the same opening gives exactly the game as it is, and
+  replaying the earlier ones gives the start of that turn. Rolls that are written as letters read
+  back the same. That an offered command line has the right yard and rolls in it is only tested.
 - Whenever your turn waits for a line, the last thing printed is the prompt for the game as it
   stands. That the prompt's words give both numbers is only tested.
 
@@ -71,8 +88,11 @@ a search takes.
   compared with a recorded checksum, and `slow/same_games.sh`, which is run by hand, goes on to 9999.
 - How many drifts and children a yard has, and that a random one takes thought to win.
 - That Wren takes the quickest win, puts off a loss, and otherwise plays for the best lead.
+- That a hint takes under a second. `test/hints.sh` times every hint of a won game in 102 yards.
+- That an offered command line, when it's run, shows the board that it spoke of.
 - Reading your commands and options, and the exit codes. That the game is played in the yard that
   you asked for, or a random one from 1 to 9999, and goes on until it's over or you leave.
 - All that's printed. A referee that knows only what was typed and printed replays whole games. It
   checks every map's squares, the numbers, the choices, the refusals, Wren's rolls and Wren's face,
-  the result and the names in the thaw.
+  the hints, the take-backs and their counts, the result, the names in the thaw and the command
+  lines that are offered.
