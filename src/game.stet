@@ -3,7 +3,7 @@ import ./children { Child }
 import ./yard { Direction, Side, Square, square_count }
 
 pub const snow_per_pusher = 5
-pub const rolls_before_bell = 20
+pub const usual_bell = 20
 
 // You roll first, so the ball starts one step nearer to the rival's window.
 pub const start = Square { column: 3, row: 2 }
@@ -13,7 +13,10 @@ const max_depth = 9
 
 pub type Depth = Int where 0 <= it <= max_depth
 type Snowfall = Int where 0 <= it <= starting_weight + square_count * max_depth
-type RollCount = Int where 0 <= it <= rolls_before_bell
+type RollCount = Int where 0 <= it <= usual_bell
+
+// The bell rings after this many rolls in all. It's even, so both players get the same number.
+pub type Bell = Int where 10 <= it <= usual_bell and it % 2 == 0
 
 // What lies on one square.
 pub data Patch { snow: Depth = 0, child: Child? = none }
@@ -25,6 +28,7 @@ pub type Refusal = game_over | wall | pushers_in_the_way
 pub type Game {
   pub readonly ground: Ground,
   pub readonly snowfall: Snowfall,
+  pub readonly bell: Bell,
   pub readonly ball: Square = start,
   pub readonly weight: Int = starting_weight,
   pub readonly came_from: Square? = none,
@@ -36,14 +40,18 @@ pub type Game {
   claim @weight >= starting_weight
   claim @friends.size <= @rolls
 
-pub fn Game.new(ground: Ground) -> Game {
-  claim result.ground == ground and result.rolls == 0 and result.ending() is none
+  // No roll follows the bell.
+  claim @rolls <= @bell
+
+pub fn Game.new(ground: Ground, bell: Bell = usual_bell) -> Game {
+  claim result.ground == ground and result.bell == bell
+  claim result.rolls == 0 and result.ending() is none
   claim result.friends.is_empty() and result.came_from is none
 
   // You go first, with a ball that weighs 1 and is a step nearer to the rival's window.
   claim result.turn() == :you and result.weight == 1 and result.ball.lead(:rival) == 1
 
-  Game { ground, snowfall: ground.sum(patch => patch.snow) + starting_weight }
+  Game { ground, snowfall: ground.sum(patch => patch.snow) + starting_weight, bell }
 }
 
 pub fn Game.patch(self, square: Square) -> Patch { @ground[square.index()] }
@@ -64,6 +72,8 @@ pub fn Game.pushers_needed(self) -> Int {
   @weight.ceil_div(snow_per_pusher)
 }
 
+pub fn Game.rolls_left(self) -> Int { @bell - @rolls }
+
 pub fn Game.turn(self) -> Side {
   if @rolls % 2 == 0 { :you } else { :rival }
 }
@@ -71,10 +81,10 @@ pub fn Game.turn(self) -> Side {
 // Returns none while the game goes on.
 pub fn Game.ending(self) -> Ending? {
   claim (result == :too_heavy) == (@weight > @pushers() * snow_per_pusher)
-  claim (result is none) == (@pushers() >= @pushers_needed() and @rolls < rolls_before_bell)
+  claim (result is none) == (@pushers() >= @pushers_needed() and @rolls < @bell)
 
   if @pushers() < @pushers_needed() { return :too_heavy }
-  if @rolls == rolls_before_bell { return :bell }
+  if @rolls == @bell { return :bell }
   none
 }
 
@@ -92,11 +102,11 @@ pub fn Game.roll(edit self, direction: Direction) {
   claim never panics
   claim succeeds
     == (old @pushers() >= old @pushers_needed()
-      and old @rolls < rolls_before_bell
+      and old @rolls < old @bell
       and old @ball.neighbor(direction) is not none
       and old @ball.neighbor(direction) != old @came_from)
   claim if fails { identical(self, old self) }
-  claim @snowfall == old @snowfall
+  claim @snowfall == old @snowfall and @bell == old @bell
 
   // The ball goes one square, and the turn passes.
   claim if succeeds {
@@ -139,7 +149,7 @@ pub fn Game.roll(edit self, direction: Direction) {
 pub fn Game.after(self, direction: Direction) -> Game? {
   claim never panics
   claim if result is some(next) {
-    next.ball == @ball.neighbor(direction) and next.rolls == @rolls + 1
+    next.ball == @ball.neighbor(direction) and next.rolls == @rolls + 1 and next.bell == @bell
   }
 
   var next = self
@@ -162,11 +172,11 @@ pub proof fn only_rolls_if_light_enough(game: Game, direction: Direction) {
 }
 
 // The game once these rolls have been tried in this yard, with any refused ones passed over.
-pub spec fn played(ground: Ground, directions: [Direction]) -> Game {
-  claim result.snowfall == ground.sum(patch => patch.snow) + 1
+pub spec fn played(ground: Ground, bell: Bell, directions: [Direction]) -> Game {
+  claim result.snowfall == ground.sum(patch => patch.snow) + 1 and result.bell == bell
 
-  last = directions.last() else return Game.new(ground)
-  before = played(ground, directions[..directions.size - 1])
+  last = directions.last() else return Game.new(ground, bell)
+  before = played(ground, bell, directions[..directions.size - 1])
   before.after(last) else before
 }
 
@@ -179,29 +189,34 @@ spec fn children_in(ground: Ground) -> Int { ground.count(patch => patch.child i
 // Each child who was in the yard is either still waiting or pushing, and never both.
 pub proof fn nobody_joins_twice_or_goes_missing(
   ground: Ground,
+  bell: Bell,
   directions: [Direction],
   child: Child,
 ) {
-  spec game = played(ground, directions)
+  spec game = played(ground, bell, directions)
   claim times_in(game.ground, child) + game.friends.count_of(child) == times_in(ground, child)
 }
 
 // The pushers are you, the rival and each child who has left a square.
-pub proof fn pushers_are_counted(ground: Ground, directions: [Direction]) {
-  spec game = played(ground, directions)
+pub proof fn pushers_are_counted(ground: Ground, bell: Bell, directions: [Direction]) {
+  spec game = played(ground, bell, directions)
   claim game.pushers() == 2 + children_in(ground) - children_in(game.ground)
 }
 
 // The whole rule in the README's numbers, worked out from what's gone from the yard, so that it
 // relies on none of the game's own counts of snow or pushers.
-pub proof fn moves_exactly_with_enough_pushers(ground: Ground, directions: [Direction]) {
-  spec game = played(ground, directions)
+pub proof fn moves_exactly_with_enough_pushers(
+  ground: Ground,
+  bell: Bell,
+  directions: [Direction],
+) {
+  spec game = played(ground, bell, directions)
   spec pushers = 2 + children_in(ground) - children_in(game.ground)
   spec weight = 1 + ground.sum(patch => patch.snow) - game.ground.sum(patch => patch.snow)
   claim game.weight == weight
   claim Direction.all.any(direction => game.after(direction) is not none)
-    == (weight <= 5 * pushers and game.rolls < 20)
+    == (weight <= 5 * pushers and game.rolls < bell)
 
-  pushers_are_counted(ground, directions)
+  pushers_are_counted(ground, bell, directions)
   enough_pushers_can_always_roll(game)  // Walls never stop it, so only the numbers matter.
 }

@@ -1,4 +1,4 @@
-import ./yards { drawn, rolled }
+import ./yards { bells, drawn, rolled }
 
 fn sample() -> Game {
   drawn([
@@ -66,8 +66,24 @@ test "the bell ends a game that goes in circles" {
 
 test "a ball that sticks on the last roll is too heavy, bell or no bell" {
   game = rolled(drawn(["0 0 0 9", "0 0 1"]), "wnes".repeat(4) + "wnen")
-  expect game.rolls == rolls_before_bell
+  expect game.rolls == 20
   expect game.ending() == :too_heavy
+}
+
+test "the bell rings when it was asked for, and no roll follows it" {
+  bell = each(bells)
+  last_roll = rolled(drawn([], bell), "wnes".repeat(5)[..bell - 1])
+  expect (last_roll.rolls_left(), last_roll.ending()) == (1, none)
+
+  var over = rolled(last_roll, "wnes".repeat(5)[bell - 1..bell])
+  expect (over.rolls_left(), over.ending()) == (0, :bell)
+  expect over.winner() == if bell % 4 == 2 { :you } else { :rival }
+  expect over.roll(each(Direction.all)) fails :game_over
+}
+
+test "a ball that sticks as an early bell rings is too heavy" {
+  game = rolled(drawn(["", "", "0 9 1"], bell: 10), "wneswnesww")
+  expect (game.rolls_left(), game.ending()) == (0, :too_heavy)
 }
 
 test "no snow or child goes missing, in any yard" (ground: Ground, directions: List<Direction>) {

@@ -1,5 +1,5 @@
 // Where your sure wins lie, and when you last had one.
-import ./game { Game, rolls_before_bell }
+import ./game { Game }
 import ./history { History }
 import ./rival
 import ./yard { Direction }
@@ -7,15 +7,14 @@ import ./yard { Direction }
 pub type Hint = rolls(List<Direction>) | turns_back(Int)
 
 // Whether you can win whatever the rival does, looking all the way to the bell.
-pub spec fn is_sure_win(game: Game) -> Bool { rival.can_win(game, :you, 20 - game.rolls) }
+pub spec fn is_sure_win(game: Game) -> Bool { rival.can_win(game, :you, game.bell - game.rolls) }
 
 fn has_sure_win(game: Game) -> Bool {
   claim result == is_sure_win(game)
 
-  rolls_left = rolls_before_bell - game.rolls
   match game.turn() {
-    :you => rival.can_force_win(game, rolls_left)
-    :rival => rival.is_forced_to_lose(game, rolls_left)
+    :you => rival.can_force_win(game, game.rolls_left())
+    :rival => rival.is_forced_to_lose(game, game.rolls_left())
   }
 }
 

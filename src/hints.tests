@@ -1,8 +1,9 @@
+import ./game { Bell }
 import ./plain_search { surely_wins }
 import ./snowfall
 
-fn played(yard_number: Int, rolls: [Direction]) -> History {
-  History.replay(snowfall.new_game(yard_number), rolls)
+fn played(yard_number: Int, rolls: [Direction], bell: Bell = 20) -> History {
+  History.replay(Game.new(snowfall.new_game(yard_number).ground, bell), rolls)
 }
 
 test "a hint names the rolls that keep a sure win, or how far back the last one was" {
@@ -10,6 +11,11 @@ test "a hint names the rolls that keep a sure win, or how far back the last one 
   expect hint(played(551, [:west])) == :rolls([:south])
   expect hint(played(551, [:west, :west])) == :turns_back(1)
   expect hint(played(551, [:west, :west, :north])) == :turns_back(2)
+}
+
+test "a hint looks as far as this game's bell" {
+  expect hint(played(31, [:west, :north], bell: 10)) == :rolls([:east, :south])
+  expect hint(played(31, [:west, :north], bell: 20)) != :rolls([:east, :south])
 }
 
 test "a sure win that was lost comes back when the rival slips" {

@@ -1,7 +1,7 @@
 import ./game { Ground }
 import ./plain_search { surely_wins }
 import ./yard { Side }
-import ./yards { drawn, rolled }
+import ./yards { bells, drawn, rolled }
 
 fn check_against_model(game: Game) {
   chosen = plan(game) else return
@@ -55,6 +55,11 @@ test "it sees that a tug of war would end with its back to the wall" {
   expect sure_lead(rolled(game, "s"), :rival, 5) < sure_lead(rolled(game, "n"), :rival, 5)
 }
 
+test "it sees a win that only an early bell gives" {
+  expect plan(rolled(drawn([], bell: 10), "eswneswne"))?.outlook == :winning
+  expect plan(rolled(drawn([], bell: 20), "eswneswne"))?.outlook == :unclear
+}
+
 test "it has no roll once the game is over" {
   expect plan(rolled(drawn(["", "", "0 9 5"]), "ww")) is none
 }
@@ -69,7 +74,7 @@ test "it agrees with a plain search, in any yard" (ground: Ground, directions: L
 }
 
 test "it agrees with a plain search as the bell comes near" {
-  var game = drawn([])
+  var game = drawn([], each(bells))
   while plan(game) is some(chosen) {
     check_against_model(game)
     game.roll(chosen.direction)

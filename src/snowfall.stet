@@ -1,7 +1,7 @@
 // Turns a yard number into a yard that's worth playing.
 import random
 import ./children { Child }
-import ./game { Depth, Game, Ground, Patch, rolls_before_bell, start, times_in }
+import ./game { Depth, Game, Ground, Patch, start, times_in, usual_bell }
 import ./rival
 import ./yard { Direction, all_squares, square_count }
 
@@ -66,7 +66,7 @@ fn is_worth_playing(game: Game) -> Bool {
   not has_opening_trap(game)
     and not rival.can_force_win(game, too_quick)
     and not wins_by_first_choices(game)
-    and rival.can_force_win(game, rolls_before_bell)
+    and rival.can_force_win(game, usual_bell)
 }
 
 // Whether some first roll would let the rival win in two rolls of its own, before you'd had a game.

@@ -1,6 +1,6 @@
 // The map and the numbers that you steer by, as plain text.
 import ./children { rival_name }
-import ./game { Game, rolls_before_bell, snow_per_pusher }
+import ./game { Game, snow_per_pusher }
 import ./snowfall { min_drift_depth }
 import ./yard { Direction, Row, Side, Square, height, width }
 
@@ -85,7 +85,7 @@ pub fn numbers(game: Game) -> Text {
   strength = game.pushers() * snow_per_pusher
   yours = game.ball.steps_to(Side.you.window())
   theirs = game.ball.steps_to(Side.rival.window())
-  rolls_left = rolls_before_bell - game.rolls
+  rolls_left = game.rolls_left()
   """
     {hands(game)}. The ball weighs {game.weight}, and they can move {strength}.
     Snow: {game.snow_on_ground()} on the ground + {game.weight} in the ball = {game.snowfall}.

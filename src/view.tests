@@ -42,6 +42,11 @@ test "the ball leaves a bare track, and those who joined have left their squares
   expect lines[6] == "  |  2 Pia   ^9^       _     :  _        1        1      |"
 }
 
+test "the count runs down from the bell that was asked for" {
+  expect numbers(drawn([], bell: 12)).ends_with("Rolls until the bell: 12.")
+  expect numbers(rolled(drawn([], bell: 12), "wne")).ends_with("Rolls until the bell: 9.")
+}
+
 test "the pushers go inside when the game is over" {
   expect not map(rolled(sample(), "nn")).contains("ooo")
 }

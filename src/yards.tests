@@ -1,10 +1,12 @@
 // Helpers that set up games for the other tests.
 import ./children { Child }
-import ./game { Depth, Game, Ground, Patch }
+import ./game { Bell, Depth, Game, Ground, Patch }
 import ./yard { Direction, Square, square_count }
 
+pub const bells: List<Bell> = [10, 12, 14, 16, 18, 20]
+
 // Builds a yard from rows such as "1 2ada 0 9", where a name stands on the depth before it.
-pub fn drawn(rows: [Str]) -> Game {
+pub fn drawn(rows: [Str], bell: Bell = 20) -> Game {
   var ground: Ground = [Patch {}; square_count]
   for row, line in rows {
     for column, word in line.words().list() {
@@ -15,7 +17,7 @@ pub fn drawn(rows: [Str]) -> Game {
     }
   }
 
-  Game.new(ground)
+  Game.new(ground, bell)
 }
 
 // Makes rolls such as "wsw", none of which may be refused.
