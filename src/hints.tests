@@ -1,9 +1,11 @@
 import ./game { Bell }
 import ./plain_search { surely_wins }
 import ./snowfall
+import ./yards { bells }
 
 fn played(yard_number: Int, rolls: [Direction], bell: Bell = 20) -> History {
-  History.replay(Game.new(snowfall.new_game(yard_number).ground, bell), rolls)
+  opening = snowfall.new_game_with_bell(yard_number, bell) else panic("it has no sure win")
+  History.replay(opening, rolls)
 }
 
 test "a hint names the rolls that keep a sure win, or how far back the last one was" {
@@ -59,4 +61,9 @@ fn wins_by_every_hint(history: History) -> Bool {
 
 test "following hints from the start wins, whichever named roll you take" {
   expect wins_by_every_hint(played(each(1..=20), []))
+}
+
+test "following hints wins with any bell that's allowed" {
+  opening = snowfall.new_game_with_bell(each(9..=20), each(bells)) else return
+  expect wins_by_every_hint(History.new(opening))
 }

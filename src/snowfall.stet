@@ -1,7 +1,7 @@
 // Turns a yard number into a yard that's worth playing.
 import random
 import ./children { Child }
-import ./game { Depth, Game, Ground, Patch, start, times_in, usual_bell }
+import ./game { Bell, Depth, Game, Ground, Patch, start, times_in, usual_bell }
 import ./rival
 import ./yard { Direction, all_squares, square_count }
 
@@ -31,6 +31,16 @@ pub fn new_game(yard_number: Int) -> Game {
     game = Game.new(scatter(edit rng))
     if is_worth_playing(game) { return game }
   }
+}
+
+// The same yard with this bell, or none if that would leave you no sure win. A longer game isn't
+// always the easier one, so each bell has to be tried for itself.
+pub fn new_game_with_bell(yard_number: Int, bell: Bell) -> Game? {
+  usual = new_game(yard_number)
+  if bell == usual_bell { return usual }
+
+  game = Game.new(usual.ground, bell)
+  if rival.can_force_win(game, bell) { game } else { none }
 }
 
 fn scatter(edit rng: random.Rng) -> Ground {

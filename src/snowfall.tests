@@ -1,5 +1,5 @@
 import ./plain_search { surely_wins }
-import ./yards { drawn, rolled }
+import ./yards { bells, drawn, rolled }
 
 // A plain search to the end of the game, which shares nothing with the rival's.
 fn you_can_win(game: Game) -> Bool {
@@ -85,6 +85,23 @@ test "a number gives the yard that it always has, and the same rolls still win i
 }
 
 test "every yard can be won, whatever the rival does" { expect you_can_win(new_game(each(1..=40))) }
+
+test "an early bell keeps the map, and is refused exactly if the yard can't be won" (number: Int) {
+  ground = new_game(number).ground
+  for bell in bells {
+    game = Game.new(ground, bell)
+    expect new_game_with_bell(number, bell) == if you_can_win(game) { game } else { none }
+  }
+}
+
+test "a yard may be lost with one bell, and won with an earlier and a later one" {
+  (number, allowed) = each((1, "10 12 14 16 18 20"), (11, "20"), (-8, "10 16 18 20"))
+  expect bells
+      .filter(bell => new_game_with_bell(number, bell) is not none)
+      .map(bell => "{bell}")
+      .join(" ")
+    == allowed
+}
 
 test "perfect play beats the real rival, but not in under nine rolls" {
   var game = new_game(each(1..=40))
