@@ -1,4 +1,5 @@
 // What you can type at the prompt, or after --rolls.
+import ./game { Bell, usual_bell }
 import ./yard { Direction }
 
 pub type Command = roll(Direction) | hint | undo | help | quit
@@ -35,10 +36,12 @@ pub fn parse_rolls(letters: [u8]) -> List<Direction>? {
   rolls
 }
 
-// The options that start this yard and make these rolls.
-pub fn options_for(yard_number: Int, rolls: [Direction]) -> Text {
-  if rolls.is_empty() { return "--yard {yard_number}" }
-  "--yard {yard_number} --rolls {letters_for(rolls)}"
+// The options that start this yard with this bell, and make these rolls.
+pub fn options_for(yard_number: Int, bell: Bell, rolls: [Direction]) -> Text {
+  var options = "--yard {yard_number}"
+  if bell != usual_bell { options += " --bell {bell}" }
+  if not rolls.is_empty() { options += " --rolls {letters_for(rolls)}" }
+  options
 }
 
 fn letters_for(rolls: [Direction]) -> Text {
@@ -88,5 +91,7 @@ expect parse_rolls(each("nesw", "NESW")) == [Direction.north, :east, :south, :we
 expect parse_rolls("") == []
 expect parse_rolls(each("wu", "w w", " w", "w.", "west!", "north", "é")) is none
 
-expect options_for(1, []) == "--yard 1"
-expect options_for(-5, [:north, :east, :south, :west]) == "--yard -5 --rolls nesw"
+expect options_for(1, 20, []) == "--yard 1"
+expect options_for(-5, 20, [:north, :east, :south, :west]) == "--yard -5 --rolls nesw"
+expect options_for(1, 18, []) == "--yard 1 --bell 18"
+expect options_for(31, 10, [:west, :north]) == "--yard 31 --bell 10 --rolls wn"

@@ -16,7 +16,7 @@ type Snowfall = Int where 0 <= it <= starting_weight + square_count * max_depth
 type RollCount = Int where 0 <= it <= usual_bell
 
 // The bell rings after this many rolls in all. It's even, so both players get the same number.
-pub type Bell = Int where 10 <= it <= usual_bell and it % 2 == 0
+pub type Bell = Int where 10 <= it <= usual_bell and it % 2 == 0, "choose 10, 12, 14, 16, 18 or 20"
 
 // What lies on one square.
 pub data Patch { snow: Depth = 0, child: Child? = none }

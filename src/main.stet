@@ -2,7 +2,7 @@
 import cli
 import io
 import ./commands
-import ./game { Game, Refusal }
+import ./game { Bell, Game, Refusal, usual_bell }
 import ./hints
 import ./history { History, after_turn }
 import ./snowfall
@@ -16,11 +16,14 @@ const max_random_yard = 9999
 
 // A board game in which two classes take turns rolling one snowball.
 data Options {
-  yard: Int?,        // play this yard, and not a random one
-  rolls: Text = "",  // make these rolls first, each n, e, s or w (needs --yard)
+  yard: Int?,               // play this yard, and not a random one
+  bell: Bell = usual_bell,  // ring the bell after 10, 12, ... 20 rolls
+  rolls: Text = "",         // make these rolls first, each n, e, s or w (needs --yard)
 }
 
-Options is cli.Cli { yard as "-y --yard NUMBER", rolls as "-r --rolls LETTERS" }
+Options is cli.Cli {
+  yard as "-y --yard NUMBER", bell as "-b --bell N", rolls as "-r --rolls LETTERS"
+}
 
 fn main() -> u8 {
   options = cli.read<Options>("snowday") catch e { return cli.report(e) }
@@ -28,11 +31,13 @@ fn main() -> u8 {
     else return wrong_option("--rolls takes only the letters n, e, s and w")
   if options.yard is none and not rolls.is_empty() { return wrong_option("--rolls needs --yard") }
 
+  yard_number = options.yard else random_yard(options.bell)
+  opening = snowfall.new_game_with_bell(yard_number, options.bell) else return wrong_option(
+    "--bell {options.bell} leaves no sure win in this yard, so try another bell or yard"
+  )
+
   // The rolls are all made before any is told, so that a refused one leaves nothing printed.
-  yard_number = options.yard else random_yard()
-  history = History.replay(snowfall.new_game(yard_number), rolls) catch reason {
-    return wrong_option(wrong_roll(reason))
-  }
+  history = History.replay(opening, rolls) catch reason { return wrong_option(wrong_roll(reason)) }
 
   play(yard_number, history) catch e { return io.report(1, "snowday: {e}") }
 
@@ -47,13 +52,15 @@ table wrong_roll(reason: Refusal) -> LogLine {
   :game_over          => "--rolls has a roll after the end of the game"
 }
 
-// About one yard in seven takes thought. The others can still be asked for by number.
-fn random_yard() -> Int {
+// About one yard in seven takes thought with the usual bell. The others can still be asked for by
+// number.
+fn random_yard(bell: Bell) -> Int {
   claim 1 <= result <= 9999
 
   loop {
     number = 1 + Random.below(max_random_yard)
-    if not snowfall.can_win_without_thinking(snowfall.new_game(number)) { return number }
+    game = snowfall.new_game_with_bell(number, bell) else continue
+    if not snowfall.can_win_without_thinking(game) { return number }
   }
 }
 
@@ -74,7 +81,7 @@ fn play(yard_number: Int, take history: History) {
   Console.print("\n{thaw.tell(game)}")
   if game.winner() == :rival {
     Console.print("\n{story.another_try(yard_number, history)}")
-  } else if story.win_it_alone(yard_number, assists) is some(challenge) {
+  } else if story.win_it_alone(yard_number, game.bell, assists) is some(challenge) {
     Console.print("\n{challenge}")
   }
 }

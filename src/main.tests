@@ -1,5 +1,6 @@
 // These tests run the real main on a simulated machine.
 import server/scenarios { becomes_true, run_command, start_command }
+import ./plain_search { surely_wins }
 import ./referee { check_game }
 import ./rival
 import ./yard { Side }
@@ -126,6 +127,20 @@ test "no random yard is won without thinking ahead" (draws: List<Draw>) with sce
   })
 }
 
+test "a random yard can be won with your bell, and takes thought with it" (
+  draws: List<Draw>,
+  bell: Bell,
+) with scenarios {
+  with_game(() => {
+    for drawn in draws { Random.below.answer_next(drawn) }
+    run = run_command("--bell {bell}")
+    expect run.exit_code == 0
+    game = Game.new(snowfall.new_game(yard_in_title(run.stdout)).ground, bell)
+    expect surely_wins(game, :you, bell)
+    expect not winners_without_thinking(game).has(:you)
+  })
+}
+
 test "a yard is only passed over if it can be won without thinking" (number: Int) {
   game = snowfall.new_game(number)
   expect snowfall.can_win_without_thinking(game) == winners_without_thinking(game).has(:you)
@@ -143,14 +158,16 @@ test "a yard has to be a number" with scenarios {
 const rolls_to_the_end = "n\ne\ns\nw\n".repeat(10)
 
 // Returns what was printed.
-fn refereed(yard_number: Int, input: Str, rolls: Str = "") -> Text {
-  options = if rolls.is_empty() { "" } else { " --rolls {rolls}" }
+fn refereed(yard_number: Int, input: Str, rolls: Str = "", bell: Int = 20) -> Text {
+  var options = ""
+  if bell != 20 { options += " --bell {bell}" }
+  if not rolls.is_empty() { options += " --rolls {rolls}" }
   run = run_command("--yard {yard_number}{options}", input: input)
   expect (run.exit_code, run.stderr) == (0, "")
 
   // With --rolls, the first map is never printed.
   opening = if rolls.is_empty() { run.stdout } else { run_command("--yard {yard_number}").stdout }
-  check_game(yard_number, opening, rolls, input, run.stdout)
+  check_game(yard_number, bell, opening, rolls, input, run.stdout)
   run.stdout
 }
 
@@ -282,6 +299,7 @@ test "a wrong --rolls prints only its message" with scenarios {
     ("--yard 1 --rolls wws", "--rolls has a roll into a wall"),
     ("--yard 1 --rolls wwwnnn", "--rolls has a roll after the end of the game"),
     ("--yard 1 --rolls wen", "--rolls has a roll after the end of the game"),
+    ("--yard 16 --bell 10 --rolls eswnsw", "--rolls has a roll after the end of the game"),
   )
   with_game(() => {
     run = run_command(options, input: "w\n")
@@ -307,6 +325,47 @@ test "a win counts every hint, and every undo that took something back" with sce
     expect output.contains("Your class wins!")
     expect output.ends_with("{ending}\n")
   })
+}
+
+test "--bell rings it early, and an offered command line keeps it" with scenarios {
+  bell = each(10, 12, 14, 16, 18)
+  with_game(() => {
+    output = refereed(31, "w\nn\n", bell: bell)
+    expect lines_with(output, "Rolls until the bell: {bell}.").size == 1
+    expect output.ends_with("To go on from here, use --yard 31 --bell {bell} --rolls wn.\n")
+    expect run_command("-b {bell} -y 31", input: "w\nn\n").stdout == output
+  })
+}
+
+test "--bell 20 is the same as no option" (yard_number: Int, typed: List<Word>) with scenarios {
+  input = typed.map(word => "{word.name}\n").join("")
+  with_game(() => {
+    expect run_command("--yard {yard_number} --bell 20", input: input)
+      == run_command("--yard {yard_number}", input: input)
+  })
+}
+
+test "a wrong --bell prints only its message" with scenarios {
+  not_a_bell = "--bell: choose 10, 12, 14, 16, 18 or 20"
+  (options, message) = each(
+    ("--yard 31 --bell 11", not_a_bell),
+    ("--bell 22", not_a_bell),
+    ("-b 8", not_a_bell),
+    ("-b 0", not_a_bell),
+    ("-b -10", not_a_bell),
+    ("-b soon", "--bell has to be an integer"),
+    ("--yard 11 -b 10", "--bell 10 leaves no sure win in this yard, so try another bell or yard"),
+    ("-y -8 -b 12 -r w", "--bell 12 leaves no sure win in this yard, so try another bell or yard"),
+  )
+  with_game(() => {
+    run = run_command(options, input: "hint\n")
+    expect (run.exit_code, run.stdout) == (2, "")
+    expect run.stderr == "snowday: {message} (see --help)\n"
+  })
+}
+
+test "--help lists --bell" with scenarios {
+  with_game(() => { expect run_command("--help").stdout.contains("-b, --bell N") })
 }
 
 // What follows the opening, with each board as one line. The referee checks what's left out.

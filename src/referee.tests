@@ -13,6 +13,7 @@ table Way | x: Int | y: Int {
 
 type Referee {
   yard: Int,
+  bell: Int,
   first_map: Frozen<Map<Place, Spot>>,
   path: List<Place> = [(3, 2)],
   weight: Int = 1,
@@ -26,7 +27,7 @@ fn Referee.ball(self) -> Place { @path[@rolls()] }
 fn Referee.is_behind(self, place: Place) -> Bool { @rolls() > 0 and place == @path[@rolls() - 1] }
 fn Referee.pushers(self) -> Int { 2 + @friends.size }
 fn Referee.is_stuck(self) -> Bool { @pushers() < @needed() }
-fn Referee.is_over(self) -> Bool { @is_stuck() or @rolls() == 20 }
+fn Referee.is_over(self) -> Bool { @is_stuck() or @rolls() == @bell }
 fn Referee.hands(self) -> Text { "Pushers: {@pushers()}, needed: {@needed()}" }
 
 fn Referee.nearer(self) -> Str {
@@ -126,7 +127,7 @@ fn Referee.check_numbers(self, edit printed: Lines) {
   printed.next_is("Snow: {on_ground} on the ground + {@weight} in the ball = {total}.")
   printed.next_is(
     "Steps to your window: {steps_to_yours(@ball())}, to Wren's: {steps_to_wrens(@ball())}. "
-      + "Rolls until the bell: {20 - @rolls()}."
+      + "Rolls until the bell: {@bell - @rolls()}."
   )
   printed.next_is("")
 }
@@ -174,7 +175,7 @@ fn Referee.way_of(self, roll: Int) -> Way {
 
 // The game as it was when this turn of yours began, played again from the first map.
 fn Referee.at_turn(self, turn: Int) -> Referee {
-  var then = Referee { yard: @yard, first_map: @first_map }
+  var then = Referee { yard: @yard, bell: @bell, first_map: @first_map }
   for roll in 0..2 * (turn - 1) {
     then = then.after(@way_of(roll)) else panic("it was refused")
   }
@@ -220,11 +221,12 @@ fn Referee.hint(self) -> Text {
 fn Referee.options_for(self, turn: Int) -> Text {
   var letters = ""
   for earlier in 1..turn { letters += @way_of(2 * (earlier - 1)).name[..1] }
-  if turn == 1 { "--yard {@yard}" } else { "--yard {@yard} --rolls {letters}" }
+  start: Text = if @bell == 20 { "--yard {@yard}" } else { "--yard {@yard} --bell {@bell}" }
+  if turn == 1 { start } else { "{start} --rolls {letters}" }
 }
 
 fn Referee.check_leaving(self, edit printed: Lines) {
-  printed.next_is("You go in to warm your hands. To start this yard again, use --yard {@yard}.")
+  printed.next_is("You go in to warm your hands. To start this yard again, use {@options_for(1)}.")
   if @turn() > 1 {
     printed.next_is("To go on from here, use {@options_for(@turn())}.")
   }
@@ -338,21 +340,25 @@ fn Referee.check_ending(self, edit printed: Lines) {
   } else if @hints + @take_backs > 0 {
     printed.next_is("")
     printed.next_is(
-      "Hints: {@hints}, take-backs: {@take_backs}. To win it alone, use --yard {@yard}."
+      "Hints: {@hints}, take-backs: {@take_backs}. To win it alone, use {@options_for(1)}."
     )
   }
 }
 
 // Fails the test unless the output is that of one fair game, played as the letters after
 // --rolls and then the input say. `opening` is any output that has the yard's first map.
-pub fn check_game(yard: Int, opening: Str, rolls: Str, input: Str, output: Str) {
+pub fn check_game(yard: Int, bell: Int, opening: Str, rolls: Str, input: Str, output: Str) {
   var typed = Lines.of(input), printed = Lines.of(output)
 
-  // The line for leaving has no room for a long yard number.
-  expect printed.all.all(line => line.size <= 80 or line.starts_with("You go in to warm"))
+  // The line for leaving has no room for a long yard number, and the others that offer a command
+  // line have none for both that and a bell.
+  expect printed.all.all(
+    line => line.replace(" --bell {bell}", "").size <= 80 or line.starts_with("You go in to warm")
+  )
 
   var referee = Referee {
     yard,
+    bell,
     first_map: Frozen.of(first_map(opening.lines().map(line => copy line))),
   }
 

@@ -1,7 +1,7 @@
 // What's said as the day goes by.
 import ./children { rival_name }
 import ./commands { options_for }
-import ./game { Game, Refusal, snow_per_pusher }
+import ./game { Bell, Game, Refusal, snow_per_pusher }
 import ./hints { Hint, last_sure_turn }
 import ./history { History, Turn }
 import ./rival { Outlook }
@@ -128,9 +128,11 @@ pub fn result(game: Game) -> Text {
 }
 
 pub fn leaving(yard_number: Int, history: History) -> Text {
-  var told = "You go in to warm your hands. To start this yard again, use --yard {yard_number}."
+  bell = history.game.bell
+  var told = "You go in to warm your hands. "
+    + "To start this yard again, use {options_for(yard_number, bell, [])}."
   if not history.turns.is_empty() {
-    told += "\nTo go on from here, use {options_for(yard_number, history.rolls())}."
+    told += "\nTo go on from here, use {options_for(yard_number, bell, history.rolls())}."
   }
 
   told
@@ -141,13 +143,13 @@ pub fn another_try(yard_number: Int, history: History) -> Text {
   rolls = history.rolls()
   """
     Your last sure win slipped away on your turn {at + 1}, when you rolled {rolls[at].name}.
-    To try again from there, use {options_for(yard_number, rolls[..at])}.
+    To try again from there, use {options_for(yard_number, history.game.bell, rolls[..at])}.
     """
 }
 
 // Returns none if you've won it alone already.
-pub fn win_it_alone(yard_number: Int, assists: Assists) -> Text? {
+pub fn win_it_alone(yard_number: Int, bell: Bell, assists: Assists) -> Text? {
   if assists == Assists {} { return none }
   "Hints: {assists.hints}, take-backs: {assists.take_backs}. "
-    + "To win it alone, use --yard {yard_number}."
+    + "To win it alone, use {options_for(yard_number, bell, [])}."
 }
