@@ -178,6 +178,25 @@ test "the referee accepts any game" (yard_number: Int, typed: List<Word>) with s
   with_game(() => { expect refereed(yard_number, input).contains("In April") })
 }
 
+// Whether the yard has a sure win with this bell. If not, the game has to refuse it.
+fn is_playable(yard_number: Int, bell: Bell) -> Bool {
+  if surely_wins(Game.new(snowfall.new_game(yard_number).ground, bell), :you, bell) { return true }
+
+  run = run_command("--yard {yard_number} --bell {bell}", input: "hint\n")
+  expect (run.exit_code, run.stdout) == (2, "")
+  expect run.stderr.contains("--bell")
+  false
+}
+
+test "the referee accepts any game, with any bell" (yard_number: Int, bell: Bell, typed: List<Word>)
+    with scenarios {
+  input = typed.map(word => "{word.name}\n").join("") + rolls_to_the_end
+  with_game(() => {
+    if not is_playable(yard_number, bell) { return }
+    expect refereed(yard_number, input, bell: bell).contains("In April")
+  })
+}
+
 // Each board that was printed, from the top of its map to its numbers' last line.
 fn boards(output: Str) -> List<Text> {
   output.split_text("   YOUR WINDOW").list()[1..].map(rest => copy rest.cut_text("\n\n").0)
@@ -187,18 +206,21 @@ test "a command line that's offered leads to the position that it speaks of" (
   yard_number: Int,
   typed: List<Word>,
   is_played_out: Bool,
+  early_bell: Bell?,
 ) with scenarios {
+  bell = early_bell else 20
   var input = typed.map(word => "{word.name}\n").join("")
   if is_played_out { input += rolls_to_the_end }
   with_game(() => {
-    output = refereed(yard_number, input)
+    if not is_playable(yard_number, bell) { return }
+    output = refereed(yard_number, input, bell: bell)
     if output.contains("Your class wins!") { return }
 
     // After a loss it's the board on which that turn began, and otherwise the one that you left.
     var seen = boards(output)
     if output.cut_text("slipped away on your turn ").1 is some(rest) {
       turn = rest.cut(',').0.to_int() else panic("the turn has no number")
-      seen.retain(board => board.ends_with("the bell: {22 - 2 * turn}."))
+      seen.retain(board => board.ends_with("the bell: {bell + 2 - 2 * turn}."))
     }
 
     offered = output.split_text(", use ").list().last() else panic("nothing was offered")
