@@ -2,14 +2,17 @@
 # Players remember yard numbers, so no build may give a number another yard, or other replies from
 # Wren. If this fails, mend the program: new checksums would take their yards away.
 #
-# It plays the first thousand yards. The argument, from 1 to 10, asks for more thousands.
+# It plays the first thousand yards. The argument, from 1 to 10, asks for more thousands. Then it
+# plays the first hundred with each early bell, where a refused yard adds nothing to the checksum.
 set -e
 
 for _ in $(seq 10); do printf 'n\ne\ns\nw\n'; done > rolls
 
 # Keeps only the squares of each map and the way that each roll went, so the story can be reworded.
 games() {
-  for yard in $(seq "$1" "$2"); do "$PROGRAM" --yard "$yard" < rolls; done |
+  yards=$(seq "$1" "$2")
+  shift 2
+  for yard in $yards; do "$PROGRAM" --yard "$yard" "$@" < rolls 2> errors || test $? = 2; done |
     grep -oE '^  \|.*\||^(You roll|Wren rolls) it [a-z]+'
 }
 
@@ -29,3 +32,14 @@ END
     test "$(games "$first" "$last" | cksum)" = "$checksum" ||
       { echo "a game in yards $first to $last isn't what it was"; exit 1; }
   done
+
+while read -r bell checksum; do
+  test "$(games 0 99 --bell "$bell" | cksum)" = "$checksum" ||
+    { echo "a game with --bell $bell isn't what it was"; exit 1; }
+done <<END
+10 182975987 231482
+12 2395566658 255291
+14 3321043804 277354
+16 2736851768 289813
+18 1283019819 312483
+END
