@@ -157,6 +157,10 @@ pub fn Game.after(self, direction: Direction) -> Game? {
   next
 }
 
+pub spec fn differ_only_in_bell(one: Game, other: Game) -> Bool {
+  Game { ..one, bell: other.bell } == other
+}
+
 // The ball can't be trapped in a corner: only its weight or the bell stops it.
 pub proof fn enough_pushers_can_always_roll(game: Game) {
   claim (game.ending() is none) == Direction.all.any(direction => game.after(direction) is not none)

@@ -33,6 +33,13 @@ pub type History {
   claim @game.ending() is not none or @game.turn() == :you
   claim every turn in @turns { turn.before.turn() == :you and turn.before.ending() is none }
 
+  // The bell stays where it was set, and each turn that stands has brought it two rolls nearer.
+  claim @game.bell == @opening.bell
+  claim @game.ending() is not none or @game.rolls == @opening.rolls + 2 * @turns.size
+  claim every at in 0..@turns.size {
+    @turns[at].before.bell == @opening.bell and @turns[at].before.rolls == @opening.rolls + 2 * at
+  }
+
   // Your rolls that stand lead to the game as it is, and the earlier ones to each turn's start.
   claim position(@opening, @turns.map(turn => turn.direction)) == @game
   claim every at in 0..@turns.size {

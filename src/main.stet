@@ -65,6 +65,9 @@ fn random_yard(bell: Bell) -> Int {
 }
 
 fn play(yard_number: Int, take history: History) {
+  // You're never given a game that can't be won, whatever the bell.
+  proved require hints.is_sure_win(history.opening)
+
   var input = io.stdin(), assists = Assists {}
   Console.print(story.opening(yard_number))
   for turn in history.turns { Console.print("\n{story.turn(turn)}") }
@@ -112,6 +115,8 @@ fn your_turn(edit history: History, edit assists: Assists, edit input: io.Reader
 
   Console.print("\n{view.board(history.game)}")
   loop {
+    invariant history == old history
+
     Console.print(view.prompt(history.game))
     line = input.read_line() else return false
     match commands.parse(line) {

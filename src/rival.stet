@@ -1,5 +1,5 @@
 // The computer's player, which searches the rolls ahead by alpha-beta.
-import ./game { Game }
+import ./game { Game, differ_only_in_bell }
 import ./yard { Direction, Side }
 
 // This counts both players' rolls. Looking much further makes the rival nearly unbeatable.
@@ -27,6 +27,28 @@ pub spec fn can_win(game: Game, side: Side, depth: Int) -> Bool {
   } else {
     every direction: Direction {
       if game.after(direction) is some(next) { can_win(next, side, depth - 1) }
+    }
+  }
+}
+
+// A bell makes no difference to a search that stops short of it.
+pub proof fn a_far_bell_changes_nothing(one: Game, other: Game, side: Side, depth: Int) {
+  require differ_only_in_bell(one, other)
+  require 0 <= depth < min(one.rolls_left(), other.rolls_left())
+  decreases depth
+  claim can_win(one, side, depth) == can_win(other, side, depth)
+
+  if depth > 0 {
+    prove every direction: Direction {
+      match (one.after(direction), other.after(direction)) {
+        (some(next), some(twin)) => can_win(next, side, depth - 1) == can_win(twin, side, depth - 1)
+        (none, none) => true
+        else => false
+      }
+    } by {
+      if one.after(direction) is some(next) and other.after(direction) is some(twin) {
+        a_far_bell_changes_nothing(next, twin, side, depth - 1)
+      }
     }
   }
 }

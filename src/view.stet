@@ -82,6 +82,8 @@ fn contents(game: Game, square: Square) -> Text {
 }
 
 pub fn numbers(game: Game) -> Text {
+  claim result.ends_with("Rolls until the bell: {game.bell - game.rolls}.")
+
   strength = game.pushers() * snow_per_pusher
   yours = game.ball.steps_to(Side.you.window())
   theirs = game.ball.steps_to(Side.rival.window())
