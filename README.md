@@ -9,6 +9,7 @@ wins.
     out/snowday                        # plays a random yard
     out/snowday --yard 1               # plays this one
     out/snowday --yard 1 --rolls ww    # makes your first two rolls for you
+    out/snowday --bell 10              # rings the bell early, for a short break
 
 ```
    YOUR WINDOW
@@ -36,11 +37,16 @@ Type `n`, `e`, `s` or `w` and press Enter, or `hint`, `undo`, `help` or `quit`.
 - It takes all the snow on the square that it rolls onto, and a child who's there joins the push.
 - Each pusher can move 5 snow. You and Wren both push, whoever is steering.
 - It stops for good when it needs more pushers than it has, or at the bell, after 20 rolls in all.
+  `--bell` chooses 10, 12, 14, 16, 18 or 20.
 - The window that's fewer steps away wins. Your side is above the dots, and there are no ties.
 
 So steer toward friends to keep it going, or into a drift `^9^` to strand it. Wren looks six rolls
 ahead, and can't keep a straight face. Every yard can be won. A random one takes some thought, but
 one that you ask for by number may be easy.
+
+A yard number gives the same map whatever the bell. But an early bell leaves some maps with no sure
+win, such as yard 11, and then the game says so and doesn't start. Every yard works with 20, and a
+random one always suits your bell.
 
 If you're stuck, `hint` names the rolls that keep a *sure win*, one that Wren can't stop, or says
 how many turns back you last had one. `undo` takes back your last roll and Wren's reply, until the
@@ -57,15 +63,19 @@ hints or take-backs, you're told how many.
 - No yard has the same child twice, and each is always either waiting or pushing. So nobody joins
   twice or goes missing.
 - You go first, and each turn is one roll of yours and, unless that ends the game, one of Wren's,
-  both as the rules allow. The only other change to a game is to take back a whole turn. No roll
-  follows the twentieth.
+  both as the rules allow. The only other change to a game is to take back a whole turn.
+- A game keeps the bell that it began with, and no roll follows it. Until the game is over, each
+  turn that stands takes two rolls off the count, and the board's line of numbers ends with the
+  rolls that are left.
 - A finished game has a winner, whose window is strictly fewer rolls away. The north-west half of
   the yard is yours.
 - Wren finds a roll whenever the game goes on. It keeps any sure win that's within six rolls, and
   gives you one within six only if every roll would.
-- Every yard that you're given can be won, whatever Wren does. You can't force a win in under nine
-  rolls, and no first roll lets Wren force one in the first four. This is checked each time that a
-  yard is made, by a search that's proved right, and a yard that fails is thrown away.
+- Every yard that you're given can be won by its bell, whatever Wren does. You can't force a win in
+  under nine rolls, and no first roll lets Wren force one in the first four. This is checked each
+  time that a yard is made, by a search that's proved right, and a yard that fails is thrown away.
+- A yard number has the same map with every bell. A bell is refused for a yard exactly when it
+  leaves no sure win, and 20 never is.
 - A hint finds exactly the rolls that keep a sure win, in the order north, east, south, west. If
   there are none, it counts the turns back to the latest that you began with one, which is also the
   turn that's found after a loss. Putting these into words is only tested.
@@ -75,7 +85,8 @@ hints or take-backs, you're told how many.
   pushers and the bell. A finished game is never taken back.
 - Replaying your rolls that stand from the same opening gives exactly the game as it is, and
   replaying the earlier ones gives the start of that turn. Rolls that are written as letters read
-  back the same. That an offered command line has the right yard and rolls in it is only tested.
+  back the same. That an offered command line has the right yard, bell and rolls in it is only
+  tested.
 - Whenever your turn waits for a line, the last thing printed is the prompt for the game as it
   stands. That the prompt's words give both numbers is only tested.
 
@@ -86,12 +97,16 @@ a search takes.
 - That each yard number finds a yard at all, and gives the same game from one build to the next.
   Five yards are written out, each with a game that wins it. One game in each of yards 0 to 999 is
   compared with a recorded checksum, and `slow/same_games.sh`, which is run by hand, goes on to 9999.
-- How many drifts and children a yard has, and that a random one takes thought to win.
+  Yards 0 to 99 have a checksum for each early bell too.
+- How many drifts and children a yard has, and that a random one takes thought to win with your
+  bell.
 - That Wren takes the quickest win, puts off a loss, and otherwise plays for the best lead.
-- That a hint takes under a second. `test/hints.sh` times every hint of a won game in 102 yards.
+- That a hint takes under a second. `test/hints.sh` times every hint of a won game in 102 yards,
+  and in ten yards with each early bell.
 - That an offered command line, when it's run, shows the board that it spoke of.
 - Reading your commands and options, and the exit codes. That the game is played in the yard that
-  you asked for, or a random one from 1 to 9999, and goes on until it's over or you leave.
+  you asked for, or a random one from 1 to 9999, with the bell that you asked for, and goes on until
+  it's over or you leave. That `--bell 20` prints the same as no option.
 - All that's printed. A referee that knows only what was typed and printed replays whole games. It
   checks every map's squares, the numbers, the choices, the refusals, Wren's rolls and Wren's face,
   the hints, the take-backs and their counts, the result, the names in the thaw and the command
