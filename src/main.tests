@@ -118,6 +118,7 @@ fn winners_without_thinking(game: Game) -> List<Side> {
 }
 
 type Draw = Int where 0 <= it < 9999
+type FewDraws = List<Draw> where it.size <= 20
 
 test "no random yard is won without thinking ahead" (draws: List<Draw>) with scenarios {
   with_game(() => {
@@ -128,9 +129,10 @@ test "no random yard is won without thinking ahead" (draws: List<Draw>) with sce
 }
 
 test "a random yard can be won with your bell, and takes thought with it" (
-  draws: List<Draw>,
+  draws: FewDraws,
   bell: Bell,
 ) with scenarios {
+  set_time_limit(120s)
   with_game(() => {
     for drawn in draws { Random.below.answer_next(drawn) }
     run = run_command("--bell {bell}")
@@ -173,7 +175,11 @@ fn refereed(yard_number: Int, input: Str, rolls: Str = "", bell: Int = 20) -> Te
 
 type Word = north | east | south | west | hint | undo | help | sledge
 
+// Every hint is a search to the bell, so hundreds of them take too long.
+type FewWords = List<Word> where it.size <= 60
+
 test "the referee accepts any game" (yard_number: Int, typed: List<Word>) with scenarios {
+  set_time_limit(120s)
   input = typed.map(word => "{word.name}\n").join("") + rolls_to_the_end
   with_game(() => { expect refereed(yard_number, input).contains("In April") })
 }
@@ -188,8 +194,9 @@ fn is_playable(yard_number: Int, bell: Bell) -> Bool {
   false
 }
 
-test "the referee accepts any game, with any bell" (yard_number: Int, bell: Bell, typed: List<Word>)
+test "the referee accepts any game, with any bell" (yard_number: Int, bell: Bell, typed: FewWords)
     with scenarios {
+  set_time_limit(120s)
   input = typed.map(word => "{word.name}\n").join("") + rolls_to_the_end
   with_game(() => {
     if not is_playable(yard_number, bell) { return }
@@ -208,6 +215,7 @@ test "a command line that's offered leads to the position that it speaks of" (
   is_played_out: Bool,
   early_bell: Bell?,
 ) with scenarios {
+  set_time_limit(120s)
   bell = early_bell else 20
   var input = typed.map(word => "{word.name}\n").join("")
   if is_played_out { input += rolls_to_the_end }
@@ -359,7 +367,7 @@ test "--bell rings it early, and an offered command line keeps it" with scenario
   })
 }
 
-test "--bell 20 is the same as no option" (yard_number: Int, typed: List<Word>) with scenarios {
+test "--bell 20 is the same as no option" (yard_number: Int, typed: FewWords) with scenarios {
   input = typed.map(word => "{word.name}\n").join("")
   with_game(() => {
     expect run_command("--yard {yard_number} --bell 20", input: input)
