@@ -54,44 +54,44 @@ game is over. When you leave or lose, you're given the options that lead back in
 hints or take-backs, you're told how many.
 
 ## What's proved
+A number of rolls here counts both yours and Wren's.
+
 - Snow on the ground and snow in the ball always make the same total.
-- Before the bell, there's a roll to make exactly when there are enough pushers: the ball weighs at
-  most 5 for each of you, Wren and the children who have left their squares. A ball that's too heavy
-  never moves again, and a refused roll changes nothing.
+- Before the bell, the ball can be rolled exactly when it weighs at most 5 for each pusher. The
+  pushers are you, Wren and the children who have left their squares. A ball that's too heavy never
+  moves again, and a refused roll changes nothing.
 - A roll goes one square the way that it's sent, never straight back or through a wall. It gathers
   that square's snow and child, and touches no other square.
 - No yard has the same child twice, and each is always either waiting or pushing. So nobody joins
   twice or goes missing.
-- You go first, and each turn is one roll of yours and, unless that ends the game, one of Wren's,
-  both as the rules allow. The only other change to a game is to take back a whole turn.
-- A game keeps the bell that it began with, and no roll follows it. Until the game is over, each
-  turn that stands takes two rolls off the count, and the board's line of numbers ends with the
-  rolls that are left.
-- A finished game has a winner, whose window is strictly fewer rolls away. The north-west half of
-  the yard is yours.
-- Wren finds a roll whenever the game goes on. It keeps any sure win that's within six rolls, and
-  gives you one within six only if every roll would.
+- You go first. Each turn is one roll of yours and, unless that ends the game, one of Wren's, both
+  as the rules allow. The only other change to a game is to take back a whole turn.
+- A game keeps the bell that it began with, and no roll follows it. The count of rolls until the
+  bell is always true.
+- A finished game has a winner, whose window is fewer steps away. The north-west half of the yard is
+  yours.
+- Wren always finds a roll, and never throws away a win that can be forced within six rolls. Wren
+  lets you force one within six only if every roll would.
 - Every yard that you're given can be won by its bell, whatever Wren does. You can't force a win in
   under nine rolls, and no first roll lets Wren force one in the first four. This is checked each
   time that a yard is made, by a search that's proved right, and a yard that fails is thrown away.
 - A yard number has the same map with every bell. A bell is refused for a yard exactly when it
   leaves no sure win, and 20 never is.
 - A hint finds exactly the rolls that keep a sure win, in the order north, east, south, west. If
-  there are none, it counts the turns back to the latest that you began with one, which is also the
-  turn that's found after a loss. Putting these into words is only tested.
-- If you start with a sure win, as every yard does, and only make rolls that a hint finds, there's
-  always another until the game is over, and then you've won.
+  there are none, it counts the turns back to the latest that you began with one.
+- If you only make rolls that a hint finds, from the start, there's always another until the game
+  is over, and then you've won.
 - A take-back puts the whole game as it was when your last turn began: the snow, the children, the
   pushers and the bell. A finished game is never taken back.
-- Replaying your rolls that stand from the same opening gives exactly the game as it is, and
-  replaying the earlier ones gives the start of that turn. Rolls that are written as letters read
-  back the same. That an offered command line has the right yard, bell and rolls in it is only
-  tested.
-- Whenever your turn waits for a line, the last thing printed is the prompt for the game as it
-  stands. That the prompt's words give both numbers is only tested.
+- Replaying the rolls that you haven't taken back, in the same yard with the same bell, gives
+  exactly the same game. Replaying just the first few gives the start of the turn after them. Rolls
+  that are written as letters read back the same.
+- Whenever the game waits for you, the last thing printed is the prompt for the game as it stands.
 
-The proofs are about calls that return. They don't say that the program never crashes, or how long
-a search takes.
+Apart from the last, these rules are about what the game works out. How it reads what you type and
+prints its answers is only tested. That includes the numbers in the prompt, the words of a hint, the
+turn that's named after a loss, and the yard, bell and rolls in an offered command line. Nor do the
+proofs say that the program never crashes, or how long a search takes.
 
 ## What's only tested
 - That each yard number finds a yard at all, and gives the same game from one build to the next.
