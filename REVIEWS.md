@@ -28,3 +28,31 @@ No bug was found.
 3. **A line wraps with an early bell.** Leaving `--yard 4392 --bell 10` prints 82 columns, so an
    80-column terminal splits the offered `--bell 10` after its `1`. That happens with any yard
    number of three digits or more, so in nearly every random yard. The ticket fixes the wording.
+
+## 2027-01-06, at e6da4a6
+No bug was found. This review looked where the one above didn't, and its three points still stand.
+
+### What was tried
+All of it used the program that `stet release` builds, as README.md tells a player to.
+- 2,000 runs were compared with the build from before `--bell` (60043f3), and with `stet build`'s.
+  With no bell and with `-b 20`, the output, errors and exit code were the same, byte for byte.
+- Every game that can be played in 60 yards, with each bell that they take: 123,932 games, through
+  239,008 positions. They include games with no child and with all eight, and sure wins that came
+  back. The count until the bell, each "ENDS at", the names in the thaw, a hint's turns back, and
+  the turn and command line after a loss were all right. No hinted roll lost the sure win, and no
+  game could be won once Wren had smiled. The only line over 80 columns was the one in point 3.
+- Hints after each first roll, good or bad, in 20,000 yards from the whole 64-bit range. The slowest
+  run took 0.18 s, for five hints.
+- 400 random yards with each bell. Each had a sure win, and its offered command line printed the
+  same game. The slowest start took 1.1 s, with a bell of 10.
+- Spellings of the bell, such as `010`, `1e1`, `-b10` and numbers that would wrap round to 10.
+- Stopping and resuming the process, a terminal that goes away, a command that arrives in pieces,
+  non-blocking input and output with a slow reader, and a byte-order mark.
+- 100,000 hints and take-backs in one game. Both counts were right, and memory didn't grow.
+
+### Noticed, but not bugs
+- Random yards repeat sooner with a short game. The 400 draws gave 244 different yards with a bell
+  of 10, and 354 with 20. That suggests about 370 to draw from with 10, so a player is likely to
+  meet one again within some 25 games.
+- `stet release` passes, but warns that the test "no random yard is won without thinking ahead"
+  (src/main.tests:123) could reach its 30 s limit on a slower machine.
