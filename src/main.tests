@@ -367,6 +367,25 @@ test "--bell rings it early, and an offered command line keeps it" with scenario
   })
 }
 
+test "options that don't fit after the words go on the next line" with scenarios {
+  leaving = "You go in to warm your hands. To start this yard again, use"
+  with_game(() => {
+    expect refereed(4392, "", bell: 10).ends_with("\n{leaving}\n--yard 4392 --bell 10.\n")
+    expect refereed(1234567890123, "quit\n").ends_with("\n{leaving}\n--yard 1234567890123.\n")
+    expect refereed(127, "q\n", rolls: "ww", bell: 12).ends_with(
+      "\n{leaving}\n--yard 127 --bell 12.\n"
+        + "To go on from here, use --yard 127 --bell 12 --rolls ww.\n"
+    )
+    expect refereed(-9223372036854775807, "", rolls: "enwenn", bell: 16).ends_with(
+      "\nYour last sure win slipped away on your turn 6, when you rolled north.\n"
+        + "To try again from there, use\n--yard -9223372036854775807 --bell 16 --rolls enwen.\n"
+    )
+    expect refereed(10000000000000000, "hint\nw\n", rolls: "ewww", bell: 10).ends_with(
+      "\nHints: 1, take-backs: 0. To win it alone, use\n--yard 10000000000000000 --bell 10.\n"
+    )
+  })
+}
+
 test "--bell 20 is the same as no option" (yard_number: Int, typed: FewWords) with scenarios {
   input = typed.map(word => "{word.name}\n").join("")
   with_game(() => {
