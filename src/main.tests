@@ -231,8 +231,8 @@ test "a command line that's offered leads to the position that it speaks of" (
       seen.retain(board => board.ends_with("the bell: {bell + 2 - 2 * turn}."))
     }
 
-    offered = output.split_text(", use ").list().last() else panic("nothing was offered")
-    resumed = run_command(offered.trim_suffix(".\n"))
+    offered = output.split_text(", use").list().last() else panic("nothing was offered")
+    resumed = run_command(offered.trim().trim_suffix("."))
     expect resumed.exit_code == 0
     expect boards(resumed.stdout) == seen.last_items(1)
   })
@@ -413,8 +413,12 @@ test "a wrong --bell prints only its message" with scenarios {
   })
 }
 
-test "--help lists --bell" with scenarios {
-  with_game(() => { expect run_command("--help").stdout.contains("-b, --bell N") })
+test "--help lists --bell, and fits in 80 columns" with scenarios {
+  with_game(() => {
+    help = run_command("--help").stdout
+    expect help.contains("-b, --bell N")
+    expect help.lines().all(line => line.size <= 80)
+  })
 }
 
 // What follows the opening, with each board as one line. The referee checks what's left out.

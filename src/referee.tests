@@ -78,6 +78,16 @@ fn Lines.next(edit self) -> Text {
 
 fn Lines.next_is(edit self, line: Str) { expect @next() == line }
 
+// Options share the line of the words that offer them, unless that would make it too wide.
+fn Lines.next_offers(edit self, words: Str, options: Str) {
+  if words.size + " ".size + options.size + ".".size <= 80 {
+    @next_is("{words} {options}.")
+  } else {
+    @next_is(words)
+    @next_is("{options}.")
+  }
+}
+
 // The seven characters that show a square, in the map whose top wall is `rows[0]`.
 fn cell(rows: [Text], place: Place) -> Text {
   rows[1 + 2 * place.1][4 + 9 * place.0..11 + 9 * place.0]
@@ -226,9 +236,12 @@ fn Referee.options_for(self, turn: Int) -> Text {
 }
 
 fn Referee.check_leaving(self, edit printed: Lines) {
-  printed.next_is("You go in to warm your hands. To start this yard again, use {@options_for(1)}.")
+  printed.next_offers(
+    "You go in to warm your hands. To start this yard again, use",
+    @options_for(1),
+  )
   if @turn() > 1 {
-    printed.next_is("To go on from here, use {@options_for(@turn())}.")
+    printed.next_offers("To go on from here, use", @options_for(@turn()))
   }
 }
 
@@ -336,11 +349,12 @@ fn Referee.check_ending(self, edit printed: Lines) {
     printed.next_is(
       "Your last sure win slipped away on your turn {turn}, when you rolled {way.name}."
     )
-    printed.next_is("To try again from there, use {@options_for(turn)}.")
+    printed.next_offers("To try again from there, use", @options_for(turn))
   } else if @hints + @take_backs > 0 {
     printed.next_is("")
-    printed.next_is(
-      "Hints: {@hints}, take-backs: {@take_backs}. To win it alone, use {@options_for(1)}."
+    printed.next_offers(
+      "Hints: {@hints}, take-backs: {@take_backs}. To win it alone, use",
+      @options_for(1),
     )
   }
 }
@@ -349,12 +363,7 @@ fn Referee.check_ending(self, edit printed: Lines) {
 // --rolls and then the input say. `opening` is any output that has the yard's first map.
 pub fn check_game(yard: Int, bell: Int, opening: Str, rolls: Str, input: Str, output: Str) {
   var typed = Lines.of(input), printed = Lines.of(output)
-
-  // The line for leaving has no room for a long yard number, and the others that offer a command
-  // line have none for both that and a bell.
-  expect printed.all.all(
-    line => line.replace(" --bell {bell}", "").size <= 80 or line.starts_with("You go in to warm")
-  )
+  expect printed.all.all(line => line.size <= 80)
 
   var referee = Referee {
     yard,
