@@ -25,6 +25,8 @@ a game that never had a sure win.
    the bell.
 10. A command line that the game offers me leads to exactly the position that it speaks of.
 11. With `--bell 20`, the game is exactly what it is without the option.
+12. No line on standard output is wider than 80 columns, whatever the yard and the bell, and offered
+    options are always whole on one line.
 
 ## Other rules
 - With enough pushers and before the bell, the ball goes any way but straight back or into a wall,
@@ -64,6 +66,8 @@ a game that never had a sure win.
 - Quitting, or the end of the input, leaves with no winner and no thaw. If any rolls stand, you're
   also given the command line that goes on from there.
 - Every command line that's offered has `--bell` straight after the yard, unless the bell is 20.
+- Where a line that offers options would be wider than 80 columns, it ends after "use", and the
+  options and their full stop go on the next line. Each such sentence is judged by itself.
 - After a loss, you're told the latest turn that you began with a sure win, what you rolled, and the
   command line that leads back to that turn.
 - After a win with any hint or take-back, you're told how many of each. Every hint counts, and every

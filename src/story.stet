@@ -12,6 +12,8 @@ import ./yard { Direction }
 pub const what_to_type = "Type n, e, s or w to roll, or hint, undo, help or quit."
 pub const nothing_to_take_back = "There's nothing to take back."
 
+const max_line_width = 80
+
 // How often you were helped. A take-back lowers neither count.
 pub data Assists { hints: Int = 0, take_backs: Int = 0 }
 
@@ -127,12 +129,20 @@ pub fn result(game: Game) -> Text {
   "{why}\nIt's nearer to {whose(winner)} window. {verdict}"
 }
 
+// Keeps the options whole, on a line of their own if they don't fit after the words.
+fn offer(purpose: Str, options: Str) -> Text {
+  line = "{purpose}, use {options}."
+  if line.size <= max_line_width { line } else { "{purpose}, use\n{options}." }
+}
+
 pub fn leaving(yard_number: Int, history: History) -> Text {
   bell = history.game.bell
-  var told = "You go in to warm your hands. "
-    + "To start this yard again, use {options_for(yard_number, bell, [])}."
+  var told = offer(
+    "You go in to warm your hands. To start this yard again",
+    options_for(yard_number, bell, []),
+  )
   if not history.turns.is_empty() {
-    told += "\nTo go on from here, use {options_for(yard_number, bell, history.rolls())}."
+    told += "\n" + offer("To go on from here", options_for(yard_number, bell, history.rolls()))
   }
 
   told
@@ -143,13 +153,15 @@ pub fn another_try(yard_number: Int, history: History) -> Text {
   rolls = history.rolls()
   """
     Your last sure win slipped away on your turn {at + 1}, when you rolled {rolls[at].name}.
-    To try again from there, use {options_for(yard_number, history.game.bell, rolls[..at])}.
+    {offer("To try again from there", options_for(yard_number, history.game.bell, rolls[..at]))}
     """
 }
 
 // Returns none if you've won it alone already.
 pub fn win_it_alone(yard_number: Int, bell: Bell, assists: Assists) -> Text? {
   if assists == Assists {} { return none }
-  "Hints: {assists.hints}, take-backs: {assists.take_backs}. "
-    + "To win it alone, use {options_for(yard_number, bell, [])}."
+  offer(
+    "Hints: {assists.hints}, take-backs: {assists.take_backs}. To win it alone",
+    options_for(yard_number, bell, []),
+  )
 }
