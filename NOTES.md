@@ -1,11 +1,7 @@
 # Notes
 
 ## Open questions about the spec
-What should `--yard` do when an early `--bell` leaves that yard with no sure win, as
-`--yard 11 --bell 10` does? The map mustn't change with the bell, and rules 7 and 8 say that every
-yard can be won, by following hints. For now the game refuses that pair, which keeps all three. To
-play it anyway, those two rules would have to give way, and a hint and a loss would need words for
-a game that never had a sure win.
+None.
 
 ## Rules that must always hold
 1. No snow is made or lost. Snow on the ground and snow in the ball always make the same total.
@@ -27,6 +23,8 @@ a game that never had a sure win.
 11. With `--bell 20`, the game is exactly what it is without the option.
 12. No line on standard output is wider than 80 columns, whatever the yard and the bell, and offered
     options are always whole on one line.
+13. When a bell is refused for a yard, the message names exactly the bells with which that yard
+    starts.
 
 ## Other rules
 - With enough pushers and before the bell, the ball goes any way but straight back or into a wall,
@@ -35,6 +33,8 @@ a game that never had a sure win.
 - `--bell`, or `-b`, rings the bell after 10, 12, 14, 16, 18 or 20 rolls in all. Any other value is
   a wrong option, and so is a bell that leaves no sure win in the yard that you asked for. Only a
   message on standard error is printed then, which names `--bell`.
+- A bell with no sure win is refused within a second, as in `--bell 16 has no sure win here: try 14,
+  18 or 20`. The bells are listed lowest first, and `--rolls` makes no difference to them.
 - If the last roll before the bell makes the ball too heavy, it's told as stuck, and the bell isn't
   mentioned.
 - A yard has five drifts, 6 to 9 deep, and eight children, none of them in a drift. Other squares
