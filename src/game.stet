@@ -18,6 +18,8 @@ type RollCount = Int where 0 <= it <= usual_bell
 // The bell rings after this many rolls in all. It's even, so both players get the same number.
 pub type Bell = Int where 10 <= it <= usual_bell and it % 2 == 0, "choose 10, 12, 14, 16, 18 or 20"
 
+pub const all_bells: List<Bell> = [10, 12, 14, 16, 18, 20]
+
 // What lies on one square.
 pub data Patch { snow: Depth = 0, child: Child? = none }
 pub type Ground = [Patch; square_count]

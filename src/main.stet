@@ -32,9 +32,8 @@ fn main() -> u8 {
   if options.yard is none and not rolls.is_empty() { return wrong_option("--rolls needs --yard") }
 
   yard_number = options.yard else random_yard(options.bell)
-  opening = snowfall.new_game_with_bell(yard_number, options.bell) else return wrong_option(
-    "--bell {options.bell} leaves no sure win in this yard, so try another bell or yard"
-  )
+  opening = snowfall.new_game_with_bell(yard_number, options.bell)
+    else return wrong_option(story.refused_bell(options.bell, snowfall.playable_bells(yard_number)))
 
   // The rolls are all made before any is told, so that a refused one leaves nothing printed.
   history = History.replay(opening, rolls) catch reason { return wrong_option(wrong_roll(reason)) }

@@ -403,8 +403,13 @@ test "a wrong --bell prints only its message" with scenarios {
     ("-b 0", not_a_bell),
     ("-b -10", not_a_bell),
     ("-b soon", "--bell has to be an integer"),
-    ("--yard 11 -b 10", "--bell 10 leaves no sure win in this yard, so try another bell or yard"),
-    ("-y -8 -b 12 -r w", "--bell 12 leaves no sure win in this yard, so try another bell or yard"),
+    ("--yard 11 -b 10", "--bell 10 has no sure win here: try 20"),
+    ("--yard 146 --bell 10", "--bell 10 has no sure win here: try 18 or 20"),
+    ("--yard 12 --bell 16", "--bell 16 has no sure win here: try 14, 18 or 20"),
+    ("--yard 249 --bell 18", "--bell 18 has no sure win here: try 10, 12, 14, 16 or 20"),
+    ("-y -8 -b 12 -r w", "--bell 12 has no sure win here: try 10, 16, 18 or 20"),
+    ("-y -8 -b 12 -r ns", "--bell 12 has no sure win here: try 10, 16, 18 or 20"),
+    ("-y -8 -b 12 -r x", "--rolls takes only the letters n, e, s and w"),
   )
   with_game(() => {
     run = run_command(options, input: "hint\n")

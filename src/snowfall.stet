@@ -1,7 +1,7 @@
 // Turns a yard number into a yard that's worth playing.
 import random
 import ./children { Child }
-import ./game { Bell, Depth, Game, Ground, Patch, start, times_in, usual_bell }
+import ./game { Bell, Depth, Game, Ground, Patch, all_bells, start, times_in, usual_bell }
 import ./rival
 import ./yard { Direction, all_squares, square_count }
 
@@ -61,6 +61,13 @@ pub fn new_game_with_bell(yard_number: Int, bell: Bell) -> Game? {
   }
 
   if rival.can_force_win(game, bell) { game } else { none }
+}
+
+// The bells that this yard can be played with, lowest first. Finding the map is the slow part, so
+// that's done once for them all.
+pub fn playable_bells(yard_number: Int) -> List<Bell> {
+  ground = new_game(yard_number).ground
+  all_bells.filter(bell => rival.can_force_win(Game.new(ground, bell), bell))
 }
 
 fn scatter(edit rng: random.Rng) -> Ground {

@@ -88,9 +88,11 @@ test "every yard can be won, whatever the rival does" { expect you_can_win(new_g
 
 test "an early bell keeps the map, and is refused exactly if the yard can't be won" (number: Int) {
   ground = new_game(number).ground
+  playable = bells.filter(bell => you_can_win(Game.new(ground, bell)))
+  expect playable_bells(number) == playable
   for bell in bells {
     game = Game.new(ground, bell)
-    expect new_game_with_bell(number, bell) == if you_can_win(game) { game } else { none }
+    expect new_game_with_bell(number, bell) == if playable.has(bell) { game } else { none }
   }
 }
 
