@@ -66,6 +66,16 @@ pub fn new_game_with_bell(yard_number: Int, bell: Bell) -> Game? {
 // The bells that this yard can be played with, lowest first. Finding the map is the slow part, so
 // that's done once for them all.
 pub fn playable_bells(yard_number: Int) -> List<Bell> {
+  // Every bell that's named starts the yard, and none that starts it is left out.
+  claim every bell: Bell {
+    result.has(bell) == (new_game_with_bell(yard_number, bell) is not none)
+  }
+
+  claim every at in 1..result.size { result[at - 1] < result[at] }
+
+  // So there's always one to try.
+  claim result.has(20)
+
   ground = new_game(yard_number).ground
   all_bells.filter(bell => rival.can_force_win(Game.new(ground, bell), bell))
 }
