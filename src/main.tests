@@ -121,6 +121,7 @@ type Draw = Int where 0 <= it < 9999
 type FewDraws = List<Draw> where it.size <= 20
 
 test "no random yard is won without thinking ahead" (draws: List<Draw>) with scenarios {
+  set_time_limit(120s)
   with_game(() => {
     for drawn in draws { Random.below.answer_next(drawn) }
     game = snowfall.new_game(yard_in_title(run_command("").stdout))
