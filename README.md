@@ -41,8 +41,14 @@ Type `n`, `e`, `s` or `w` and press Enter, or `hint`, `undo`, `help` or `quit`.
 - The window that's fewer steps away wins. Your side is above the dots, and there are no ties.
 
 So steer toward friends to keep it going, or into a drift `^9^` to strand it. Wren looks six rolls
-ahead, and can't keep a straight face. Every yard can be won. A random one takes some thought, but
-one that you ask for by number may be easy.
+ahead, and can't keep a straight face. Every yard can be won, but there are two limits on which
+you'll get:
+
+- **Most yards that you ask for by number are easy.** Of the first 300, 260 can be won just by
+  heading for your window, as in `--yard 1 --rolls wwwnn`. A random yard can't be won that way.
+- **So random yards come round again soon.** Their numbers run from 1 to 9999, but only those that
+  take thought with your bell are drawn. That's 1,502 yards with the usual bell, and just 378 with
+  `--bell 10`, where you're likely to meet one twice within 25 games.
 
 A yard number gives the same map whatever the bell. But an early bell leaves some maps with no sure
 win, such as yard 11, and then the game says so and doesn't start. Every yard works with 20, and a
