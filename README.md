@@ -51,8 +51,8 @@ you'll get:
   `--bell 10`, where you're likely to meet one twice within 25 games.
 
 A yard number gives the same map whatever the bell. But an early bell leaves some maps with no sure
-win, such as yard 11, and then the game says so and doesn't start. Every yard works with 20, and a
-random one always suits your bell.
+win, such as yard 11. Then the game doesn't start, and names the bells that do work there. Every
+yard works with 20, and a random one always suits your bell.
 
 If you're stuck, `hint` names the rolls that keep a *sure win*, one that Wren can't stop, or says
 how many turns back you last had one. `undo` takes back your last roll and Wren's reply, until the
@@ -83,6 +83,8 @@ A number of rolls here counts both yours and Wren's.
   time that a yard is made, by a search that's proved right, and a yard that fails is thrown away.
 - A yard number has the same map with every bell. A bell is refused for a yard exactly when it
   leaves no sure win, and 20 never is.
+- The bells that are found for a refusal are exactly those with which that yard starts, lowest
+  first.
 - A hint finds exactly the rolls that keep a sure win, in the order north, east, south, west. If
   there are none, it counts the turns back to the latest that you began with one.
 - If you only make rolls that a hint finds, from the start, there's always another until the game
@@ -96,8 +98,9 @@ A number of rolls here counts both yours and Wren's.
 
 Apart from the last, these rules are about what the game works out. How it reads what you type and
 prints its answers is only tested. That includes the numbers in the prompt, the words of a hint, the
-turn that's named after a loss, and the yard, bell and rolls in an offered command line. Nor do the
-proofs say that the program never crashes, or how long a search takes.
+message for a refused bell, the turn that's named after a loss, and the yard, bell and rolls in an
+offered command line. Nor do the proofs say that the program never crashes, or how long a search
+takes.
 
 ## What's only tested
 - That each yard number finds a yard at all, and gives the same game from one build to the next.
@@ -109,7 +112,11 @@ proofs say that the program never crashes, or how long a search takes.
 - That Wren takes the quickest win, puts off a loss, and otherwise plays for the best lead.
 - That a hint takes under a second. `test/hints.sh` times every hint of a won game in 102 yards,
   and in ten yards with each early bell.
+- That the message for a refused bell names the bells that work, in under a second.
+  `test/refused_bells.sh` tries every bell in 54 yards.
 - That an offered command line, when it's run, shows the board that it spoke of.
+- That no line on standard output is wider than 80 columns, and offered options are whole on one
+  line. The offers are tried with every bell, and a yard number of every width.
 - Reading your commands and options, and the exit codes. That the game is played in the yard that
   you asked for, or a random one from 1 to 9999, with the bell that you asked for, and goes on until
   it's over or you leave. That `--bell 20` prints the same as no option.
