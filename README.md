@@ -116,7 +116,7 @@ takes.
   `test/refused_bells.sh` tries every bell in 54 yards.
 - That an offered command line, when it's run, shows the board that it spoke of.
 - That no line on standard output is wider than 80 columns, and offered options are whole on one
-  line. The offers are tried with every bell, and a yard number of every width.
+  line. The offers are tried with generated bells and rolls, and a yard number of every width.
 - Reading your commands and options, and the exit codes. That the game is played in the yard that
   you asked for, or a random one from 1 to 9999, with the bell that you asked for, and goes on until
   it's over or you leave. That `--bell 20` prints the same as no option.

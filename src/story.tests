@@ -1,5 +1,5 @@
 import ./snowfall
-import ./yards { bells, drawn, rolled }
+import ./yards { drawn, rolled }
 
 fn sample() -> Game { drawn(["", "0 0 2bo", "0 9 7"]) }
 
@@ -54,32 +54,36 @@ fn check_offered(told: Str, options: Str) {
 const yard_numbers: List<Int> = List.filled_by(19, zeros => Int(10).pow(zeros)) + [Int.min_value()]
 
 test "offered options are whole and fit, with any yard number, bell, rolls and counts" (
+  bell: Bell,
   directions: List<Direction>,
   hints: u32,
   take_backs: u32,
 ) {
   // The number is only printed, so one yard's game stands in for them all.
-  ground = snowfall.new_game(1).ground
-  for bell in bells {
-    var history = History.new(Game.new(ground, bell))
-    for direction in directions {
-      _ = history.roll(direction) catch _ { continue }
-    }
+  var history = History.new(Game.new(snowfall.new_game(1).ground, bell))
+  for direction in directions {
+    _ = history.roll(direction) catch _ { continue }
+  }
 
-    for number in yard_numbers {
-      start = options_for(number, bell, [])
-      check_offered(leaving(number, history), start)
-      if win_it_alone(number, bell, Assists { hints, take_backs }) is some(challenge) {
-        check_offered(challenge, start)
-      }
-
-      if history.turns.is_empty() { continue }
-      rolls = history.rolls()
-      check_offered(leaving(number, history), options_for(number, bell, rolls))
-      check_offered(
-        another_try(number, history),
-        options_for(number, bell, rolls[..last_sure_turn(history)]),
-      )
+  for number in yard_numbers {
+    start = options_for(number, bell, [])
+    check_offered(leaving(number, history), start)
+    if win_it_alone(number, bell, Assists { hints, take_backs }) is some(challenge) {
+      check_offered(challenge, start)
     }
   }
+
+  if history.turns.is_empty() { return }
+  rolls = history.rolls()
+  sure_rolls = rolls[..last_sure_turn(history)]
+  for number in yard_numbers {
+    check_offered(leaving(number, history), options_for(number, bell, rolls))
+    check_offered(another_try(number, history), options_for(number, bell, sure_rolls))
+  }
+}
+
+test "an offer of 80 columns stays on its line, and one of 81 doesn't" {
+  history = History.new(drawn([], bell: 10))
+  expect leaving(99, history).ends_with(", use --yard 99 --bell 10.")
+  expect leaving(100, history).ends_with(", use\n--yard 100 --bell 10.")
 }
