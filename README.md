@@ -41,8 +41,8 @@ Type `n`, `e`, `s` or `w` and press Enter, or `hint`, `undo`, `help` or `quit`.
 - The window that's fewer steps away wins. Your side is above the dots, and there are no ties.
 
 So steer toward friends to keep it going, or into a drift `^9^` to strand it. Wren looks six rolls
-ahead, and can't keep a straight face. Every yard can be won, but there are two limits on which
-you'll get:
+ahead, and can't keep a straight face. Every yard can be won. There are two things to know about
+which you'll get:
 
 - **Most yards that you ask for by number are easy.** Of the first 300, 260 can be won just by
   heading for your window, as in `--yard 1 --rolls wwwnn`. A random yard can't be won that way.
