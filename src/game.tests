@@ -1,4 +1,4 @@
-import ./yards { bells, drawn, rolled }
+import ./fixtures { bells, drawn, rolled }
 
 fn sample() -> Game {
   drawn([

@@ -1,7 +1,7 @@
 import ./game { Bell }
 import ./plain_search { surely_wins }
 import ./snowfall
-import ./yards { bells }
+import ./fixtures { bells }
 
 fn played(yard_number: Int, rolls: [Direction], bell: Bell = 20) -> History {
   opening = snowfall.new_game_with_bell(yard_number, bell) else panic("it has no sure win")

@@ -1,5 +1,5 @@
 import ./game { Ground }
-import ./yards { drawn, rolled }
+import ./fixtures { drawn, rolled }
 
 fn sample() -> Game { drawn(["", "", "0 0 5", "0 0 9"]) }
 

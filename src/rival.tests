@@ -1,7 +1,7 @@
 import ./game { Ground }
 import ./plain_search { surely_wins }
 import ./yard { Side }
-import ./yards { bells, drawn, rolled }
+import ./fixtures { bells, drawn, rolled }
 
 fn check_against_model(game: Game) {
   chosen = plan(game) else return

@@ -1,5 +1,5 @@
 import ./plain_search { surely_wins }
-import ./yards { bells, drawn, rolled }
+import ./fixtures { bells, drawn, rolled }
 
 // A plain search to the end of the game, which shares nothing with the rival's.
 fn you_can_win(game: Game) -> Bool {

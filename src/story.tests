@@ -1,5 +1,5 @@
 import ./snowfall
-import ./yards { drawn, rolled }
+import ./fixtures { drawn, rolled }
 
 fn sample() -> Game { drawn(["", "0 0 2bo", "0 9 7"]) }
 

@@ -1,4 +1,4 @@
-import ./yards { drawn, rolled }
+import ./fixtures { drawn, rolled }
 
 test "the thaw names all who pushed, and leaves the ball at the winner's window" {
   game = rolled(drawn(["9 9 9bo", "0 0 1pia", "0 0 1ada 0 1gus"]), "wnnw")

@@ -1,4 +1,4 @@
-import ./yards { drawn, rolled }
+import ./fixtures { drawn, rolled }
 
 fn sample() -> Game {
   drawn([
