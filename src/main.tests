@@ -1,5 +1,6 @@
 // These tests run the real main on a simulated machine.
 import server/scenarios { becomes_true, run_command, start_command }
+import ./fixtures { numbered, played_perfectly }
 import ./plain_search { surely_wins }
 import ./referee { check_game }
 import ./rival
@@ -138,7 +139,7 @@ test "a random yard can be won with your bell, and takes thought with it" (
     for drawn in draws { Random.below.answer_next(drawn) }
     run = run_command("--bell {bell}")
     expect run.exit_code == 0
-    game = Game.new(snowfall.new_game(yard_in_title(run.stdout)).ground, bell)
+    game = numbered(yard_in_title(run.stdout), bell)
     expect surely_wins(game, :you, bell)
     expect not winners_without_thinking(game).has(:you)
   })
@@ -187,7 +188,7 @@ test "the referee accepts any game" (yard_number: Int, typed: List<Word>) with s
 
 // Whether the yard has a sure win with this bell. If not, the game has to refuse it.
 fn is_playable(yard_number: Int, bell: Bell) -> Bool {
-  if surely_wins(Game.new(snowfall.new_game(yard_number).ground, bell), :you, bell) { return true }
+  if surely_wins(numbered(yard_number, bell), :you, bell) { return true }
 
   run = run_command("--yard {yard_number} --bell {bell}", input: "hint\n")
   expect (run.exit_code, run.stdout) == (2, "")
@@ -267,12 +268,8 @@ test "a finished game stays finished" with scenarios {
 
 test "the referee accepts a game that you win" with scenarios {
   yard_number = each(1..=20)
-  var game = snowfall.new_game(yard_number), input = ""
-  while rival.plan(game, if game.turn() == :you { 20 } else { rival.lookahead }) is some(plan) {
-    if game.turn() == :you { input += "{plan.direction.name}\n" }
-    game.roll(plan.direction)
-  }
-
+  (_, your_rolls) = played_perfectly(snowfall.new_game(yard_number))
+  input = your_rolls.map(direction => "{direction.name}\n").join("")
   with_game(() => {
     output = refereed(yard_number, input)
     expect output.contains("frowns")

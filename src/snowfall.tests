@@ -1,17 +1,5 @@
 import ./plain_search { surely_wins }
-import ./fixtures { bells, drawn, rolled }
-
-// A plain search to the end of the game, which shares nothing with the rival's.
-fn you_can_win(game: Game) -> Bool {
-  if game.winner() is some(side) { return side == :you }
-
-  options = Direction.all.filter_map(direction => game.after(direction))
-  if game.turn() == :you {
-    options.any(next => you_can_win(next))
-  } else {
-    options.all(next => you_can_win(next))
-  }
-}
+import ./fixtures { bells, drawn, played_perfectly, rolled }
 
 test "a yard has five drifts, and eight different children who aren't in them" (number: Int) {
   game = new_game(number)
@@ -84,11 +72,13 @@ test "a number gives the yard that it always has, and the same rolls still win i
   ])
 }
 
-test "every yard can be won, whatever the rival does" { expect you_can_win(new_game(each(1..=40))) }
+test "every yard can be won, whatever the rival does" {
+  expect surely_wins(new_game(each(1..=40)), :you, 20)
+}
 
 test "an early bell keeps the map, and is refused exactly if the yard can't be won" (number: Int) {
   ground = new_game(number).ground
-  playable = bells.filter(bell => you_can_win(Game.new(ground, bell)))
+  playable = bells.filter(bell => surely_wins(Game.new(ground, bell), :you, 20))
   expect playable_bells(number) == playable
   for bell in bells {
     game = Game.new(ground, bell)
@@ -106,11 +96,7 @@ test "a yard may be lost with one bell, and won with an earlier and a later one"
 }
 
 test "perfect play beats the real rival, but not in under nine rolls" {
-  var game = new_game(each(1..=40))
-  while rival.plan(game, if game.turn() == :you { 20 } else { 6 }) is some(plan) {
-    game.roll(plan.direction)
-  }
-
+  (game, _) = played_perfectly(new_game(each(1..=40)))
   expect game.winner() == :you
   expect game.rolls >= 9
 }

@@ -1,5 +1,4 @@
-import ./snowfall
-import ./fixtures { drawn, rolled }
+import ./fixtures { drawn, numbered, rolled }
 
 fn sample() -> Game { drawn(["", "0 0 2bo", "0 9 7"]) }
 
@@ -60,7 +59,7 @@ test "offered options are whole and fit, with any yard number, bell, rolls and c
   take_backs: u32,
 ) {
   // The number is only printed, so one yard's game stands in for them all.
-  var history = History.new(Game.new(snowfall.new_game(1).ground, bell))
+  var history = History.new(numbered(1, bell))
   for direction in directions {
     _ = history.roll(direction) catch _ { continue }
   }
