@@ -2,15 +2,15 @@
 import server/scenarios { becomes_true, run_command, start_command }
 import ./fixtures { numbered, played_perfectly }
 import ./plain_search { surely_wins }
-import ./referee { check_game }
 import ./rival
+import ./sessions {
+  FewWords, Word, check_bell_is_refused, check_wrong_option, input_of, lines_with, refereed,
+  rolls_to_the_end,
+}
 import ./yard { Side }
 
-fn with_game(scene: fn()) { scenarios.run(main, autostart: false, scene) }
-
-fn lines_with(output: Str, words: Str) -> List<Text> {
-  output.lines().filter(line => line.contains(words)).map(line => copy line)
-}
+// Only this file can name main, so the tests of other subjects import this from here.
+pub fn with_game(scene: fn()) { scenarios.run(main, autostart: false, scene) }
 
 fn yard_in_title(output: Str) -> Int {
   (_, some(rest)) = output.cut_text("(yard ") else panic("the title has no number")
@@ -151,58 +151,31 @@ test "a yard is only passed over if it can be won without thinking" (number: Int
 }
 
 test "a yard has to be a number" with scenarios {
-  with_game(() => {
-    run = run_command("--yard big")
-    expect (run.exit_code, run.stdout) == (2, "")
-    expect run.stderr == "snowday: --yard has to be an integer (see --help)\n"
-  })
+  with_game(() => check_wrong_option("--yard big", "--yard has to be an integer"))
 }
 
-// Each round of all four directions has a roll that's allowed, so these reach the end of any game.
-const rolls_to_the_end = "n\ne\ns\nw\n".repeat(10)
-
-// Returns what was printed.
-fn refereed(yard_number: Int, input: Str, rolls: Str = "", bell: Int = 20) -> Text {
-  var options = ""
-  if bell != 20 { options += " --bell {bell}" }
-  if not rolls.is_empty() { options += " --rolls {rolls}" }
-  run = run_command("--yard {yard_number}{options}", input: input)
-  expect (run.exit_code, run.stderr) == (0, "")
-
-  // With --rolls, the first map is never printed.
-  opening = if rolls.is_empty() { run.stdout } else { run_command("--yard {yard_number}").stdout }
-  check_game(yard_number, bell, opening, rolls, input, run.stdout)
-  run.stdout
+// Types these words, and then rolls until the game is over.
+fn check_played_out(yard_number: Int, bell: Bell, typed: [Word]) {
+  expect refereed(yard_number, input_of(typed) + rolls_to_the_end, bell: bell).contains("In April")
 }
-
-type Word = north | east | south | west | hint | undo | help | sledge
-
-// Every hint is a search to the bell, so hundreds of them take too long.
-type FewWords = List<Word> where it.size <= 60
 
 test "the referee accepts any game" (yard_number: Int, typed: List<Word>) with scenarios {
   set_time_limit(120s)
-  input = typed.map(word => "{word.name}\n").join("") + rolls_to_the_end
-  with_game(() => { expect refereed(yard_number, input).contains("In April") })
+  with_game(() => check_played_out(yard_number, 20, typed))
 }
 
-// Whether the yard has a sure win with this bell. If not, the game has to refuse it.
-fn is_playable(yard_number: Int, bell: Bell) -> Bool {
-  if surely_wins(numbered(yard_number, bell), :you, bell) { return true }
-
-  run = run_command("--yard {yard_number} --bell {bell}", input: "hint\n")
-  expect (run.exit_code, run.stdout) == (2, "")
-  expect run.stderr.contains("--bell")
-  false
-}
-
-test "the referee accepts any game, with any bell" (yard_number: Int, bell: Bell, typed: FewWords)
-    with scenarios {
+test "any bell gives a game that the referee accepts, or is refused for having no sure win" (
+  yard_number: Int,
+  bell: Bell,
+  typed: FewWords,
+) with scenarios {
   set_time_limit(120s)
-  input = typed.map(word => "{word.name}\n").join("") + rolls_to_the_end
   with_game(() => {
-    if not is_playable(yard_number, bell) { return }
-    expect refereed(yard_number, input, bell: bell).contains("In April")
+    if surely_wins(numbered(yard_number, bell), :you, bell) {
+      check_played_out(yard_number, bell, typed)
+    } else {
+      check_bell_is_refused(yard_number, bell)
+    }
   })
 }
 
@@ -219,10 +192,14 @@ test "a command line that's offered leads to the position that it speaks of" (
 ) with scenarios {
   set_time_limit(120s)
   bell = early_bell else 20
-  var input = typed.map(word => "{word.name}\n").join("")
+  var input = input_of(typed)
   if is_played_out { input += rolls_to_the_end }
   with_game(() => {
-    if not is_playable(yard_number, bell) { return }
+    if not surely_wins(numbered(yard_number, bell), :you, bell) {
+      check_bell_is_refused(yard_number, bell)
+      return
+    }
+
     output = refereed(yard_number, input, bell: bell)
     if output.contains("Your class wins!") { return }
 
@@ -329,11 +306,7 @@ test "a wrong --rolls prints only its message" with scenarios {
     ("--yard 1 --rolls wen", "--rolls has a roll after the end of the game"),
     ("--yard 16 --bell 10 --rolls eswnsw", "--rolls has a roll after the end of the game"),
   )
-  with_game(() => {
-    run = run_command(options, input: "w\n")
-    expect (run.exit_code, run.stdout) == (2, "")
-    expect run.stderr == "snowday: {message} (see --help)\n"
-  })
+  with_game(() => check_wrong_option(options, message))
 }
 
 test "a win counts every hint, and every undo that took something back" with scenarios {
@@ -385,7 +358,7 @@ test "options that don't fit after the words go on the next line" with scenarios
 }
 
 test "--bell 20 is the same as no option" (yard_number: Int, typed: FewWords) with scenarios {
-  input = typed.map(word => "{word.name}\n").join("")
+  input = input_of(typed)
   with_game(() => {
     expect run_command("--yard {yard_number} --bell 20", input: input)
       == run_command("--yard {yard_number}", input: input)
@@ -409,11 +382,7 @@ test "a wrong --bell prints only its message" with scenarios {
     ("-y -8 -b 12 -r ns", "--bell 12 has no sure win here: try 10, 16, 18 or 20"),
     ("-y -8 -b 12 -r x", "--rolls takes only the letters n, e, s and w"),
   )
-  with_game(() => {
-    run = run_command(options, input: "hint\n")
-    expect (run.exit_code, run.stdout) == (2, "")
-    expect run.stderr == "snowday: {message} (see --help)\n"
-  })
+  with_game(() => check_wrong_option(options, message))
 }
 
 test "--help lists --bell, and fits in 80 columns" with scenarios {
