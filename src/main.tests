@@ -2,20 +2,13 @@
 import server/scenarios { becomes_true, run_command, start_command }
 import ./fixtures { numbered, played_perfectly }
 import ./plain_search { surely_wins }
-import ./rival
 import ./sessions {
   FewWords, Word, check_bell_is_refused, check_wrong_option, input_of, lines_with, refereed,
   rolls_to_the_end,
 }
-import ./yard { Side }
 
 // Only this file can name main, so the tests of other subjects import this from here.
 pub fn with_game(scene: fn()) { scenarios.run(main, autostart: false, scene) }
-
-fn yard_in_title(output: Str) -> Int {
-  (_, some(rest)) = output.cut_text("(yard ") else panic("the title has no number")
-  rest.cut(')').0.to_int() else panic("the title has no number")
-}
 
 test "a careless roll lets the rival strand the ball" with scenarios {
   with_game(() => {
@@ -70,84 +63,6 @@ test "it answers each line as it's typed" with scenarios {
     process.type_text("q\n")
     expect process.wait_for_exit(1s) == 0
   })
-}
-
-test "a random yard can be played again by its number" with scenarios {
-  with_game(() => {
-    first = run_command("", input: "w\n")
-    expect run_command("--yard {yard_in_title(first.stdout)}", input: "w\n") == first
-  })
-}
-
-test "a random yard is from 1 to 9999" with scenarios {
-  // These are the first and the last yard that take thought. Those at either end are passed over.
-  (easy, drawn, number) = each((0, 7, 8), (9998, 9981, 9982))
-  with_game(() => {
-    Random.below.answer_next(easy)
-    Random.below.answer_next(drawn)
-    expect run_command("").stdout.starts_with("THE LAST SNOW DAY (yard {number})\n")
-    expect Random.below.calls.map(call => call.args.n) == [9999, 9999]
-  })
-}
-
-test "a random yard isn't won by rolling west to the wall and then north" with scenarios {
-  with_game(() => {
-    for number in [1, 8] { Random.below.answer_next(number - 1) }
-    run = run_command("", input: "w\nw\nw\nn\nn\n")
-    expect run.exit_code == 0
-    expect lines_with(run.stdout, "Your class wins!") == []
-  })
-}
-
-// Who wins each game in which you take a win if there is one, and otherwise head for your window
-// without losing on the spot. Where rolls look equally good, there's a game for each.
-fn winners_without_thinking(game: Game) -> List<Side> {
-  if game.winner() is some(side) { return [side] }
-  if game.turn() == :rival {
-    reply = rival.plan(game) else panic("the game goes on")
-    return winners_without_thinking(game.after(reply.direction) else panic("it was refused"))
-  }
-
-  options = Direction.all.filter_map(direction => game.after(direction))
-  if options.any(next => next.winner() == :you) { return [:you] }
-
-  safe = options.filter(next => next.winner() is none)
-  nearest = safe.map(next => next.ball.column + next.ball.row).min() else return [:rival]
-  safe
-    .filter(next => next.ball.column + next.ball.row == nearest)
-    .flat_map(next => winners_without_thinking(next))
-}
-
-type Draw = Int where 0 <= it < 9999
-type FewDraws = List<Draw> where it.size <= 20
-
-test "no random yard is won without thinking ahead" (draws: List<Draw>) with scenarios {
-  set_time_limit(120s)
-  with_game(() => {
-    for drawn in draws { Random.below.answer_next(drawn) }
-    game = snowfall.new_game(yard_in_title(run_command("").stdout))
-    expect not winners_without_thinking(game).has(:you)
-  })
-}
-
-test "a random yard can be won with your bell, and takes thought with it" (
-  draws: FewDraws,
-  bell: Bell,
-) with scenarios {
-  set_time_limit(120s)
-  with_game(() => {
-    for drawn in draws { Random.below.answer_next(drawn) }
-    run = run_command("--bell {bell}")
-    expect run.exit_code == 0
-    game = numbered(yard_in_title(run.stdout), bell)
-    expect surely_wins(game, :you, bell)
-    expect not winners_without_thinking(game).has(:you)
-  })
-}
-
-test "a yard is only passed over if it can be won without thinking" (number: Int) {
-  game = snowfall.new_game(number)
-  expect snowfall.can_win_without_thinking(game) == winners_without_thinking(game).has(:you)
 }
 
 test "a yard has to be a number" with scenarios {

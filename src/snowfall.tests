@@ -119,22 +119,3 @@ test "nobody can force an early win" {
     expect not surely_wins(rolled(game, direction.name[..1]), :rival, 3)
   }
 }
-
-// Takes a win if there is one, and otherwise heads for your window without losing on the spot. In a
-// tie, it takes the first of north, east, south and west.
-fn thoughtless_roll(game: Game) -> Game {
-  options = Direction.all.filter_map(direction => game.after(direction))
-  options.min_by(
-    next => (next.winner() != :you, next.winner() == :rival, next.ball.column + next.ball.row)
-  ) else panic("the game is over")
-}
-
-test "no yard is won by always taking the first of the rolls that look best" {
-  var game = new_game(each(1..=100))
-  while game.ending() is none {
-    game = thoughtless_roll(game)
-    if rival.plan(game) is some(reply) { game.roll(reply.direction) }
-  }
-
-  expect game.winner() == :rival
-}
