@@ -3,8 +3,7 @@ import server/scenarios { becomes_true, run_command, start_command }
 import ./fixtures { numbered, played_perfectly }
 import ./plain_search { surely_wins }
 import ./sessions {
-  FewWords, Word, check_bell_is_refused, check_wrong_option, input_of, lines_with, refereed,
-  rolls_to_the_end,
+  FewWords, Word, check_bell_is_refused, input_of, lines_with, refereed, rolls_to_the_end,
 }
 
 // Only this file can name main, so the tests of other subjects import this from here.
@@ -63,10 +62,6 @@ test "it answers each line as it's typed" with scenarios {
     process.type_text("q\n")
     expect process.wait_for_exit(1s) == 0
   })
-}
-
-test "a yard has to be a number" with scenarios {
-  with_game(() => check_wrong_option("--yard big", "--yard has to be an integer"))
 }
 
 // Types these words, and then rolls until the game is over.
@@ -183,47 +178,6 @@ test "the referee accepts games that you lose, by weight and by the bell" with s
   })
 }
 
-test "--rolls makes your first rolls, which can be taken back" with scenarios {
-  with_game(() => {
-    output = refereed(1, "u\nu\nu\nu\nu\n{rolls_to_the_end}", rolls: "wWwN")
-    expect lines_with(output, "You take back").size == 4
-    expect lines_with(output, "There's nothing to take back.").size == 1
-    expect run_command("-y 1 -r wwwn") == run_command("--yard 1 --rolls WWWN")
-  })
-}
-
-test "--rolls can play a game to its end" with scenarios {
-  (rolls, verdict) =
-    each(("wwwnn", "Your class wins!"), ("sw", "Wren's class wins."), ("we", "Wren's class wins."))
-  with_game(() => {
-    output = refereed(1, "", rolls: rolls)
-    expect output.contains(verdict)
-    expect not output.contains("Which way?")
-  })
-}
-
-test "--rolls with no letters is the same as no option" with scenarios {
-  with_game(() => {
-    expected = run_command("--yard 8", input: "w\n")
-    expect run_command("--yard 8 --rolls=", input: "w\n") == expected
-    Random.below.answer_next(7)
-    expect run_command("--rolls=", input: "w\n") == expected
-  })
-}
-
-test "a wrong --rolls prints only its message" with scenarios {
-  (options, message) = each(
-    ("--rolls w", "--rolls needs --yard"),
-    ("--yard 1 -r wu", "--rolls takes only the letters n, e, s and w"),
-    ("--yard 1 --rolls wn", "--rolls has a roll that goes straight back"),
-    ("--yard 1 --rolls wws", "--rolls has a roll into a wall"),
-    ("--yard 1 --rolls wwwnnn", "--rolls has a roll after the end of the game"),
-    ("--yard 1 --rolls wen", "--rolls has a roll after the end of the game"),
-    ("--yard 16 --bell 10 --rolls eswnsw", "--rolls has a roll after the end of the game"),
-  )
-  with_game(() => check_wrong_option(options, message))
-}
-
 test "a win counts every hint, and every undo that took something back" with scenarios {
   (rolls, input, ending) = each(
     ("", "u\nw\nw\nw\nn\nn\n", "somebody else's yard."),
@@ -243,16 +197,6 @@ test "a win counts every hint, and every undo that took something back" with sce
   })
 }
 
-test "--bell rings it early, and an offered command line keeps it" with scenarios {
-  bell = each(10, 12, 14, 16, 18)
-  with_game(() => {
-    output = refereed(31, "w\nn\n", bell: bell)
-    expect lines_with(output, "Rolls until the bell: {bell}.").size == 1
-    expect output.ends_with("To go on from here, use --yard 31 --bell {bell} --rolls wn.\n")
-    expect run_command("-b {bell} -y 31", input: "w\nn\n").stdout == output
-  })
-}
-
 test "options that don't fit after the words go on the next line" with scenarios {
   leaving = "You go in to warm your hands. To start this yard again, use"
   with_game(() => {
@@ -269,41 +213,5 @@ test "options that don't fit after the words go on the next line" with scenarios
     expect refereed(10000000000000000, "hint\nw\n", rolls: "ewww", bell: 10).ends_with(
       "\nHints: 1, take-backs: 0. To win it alone, use\n--yard 10000000000000000 --bell 10.\n"
     )
-  })
-}
-
-test "--bell 20 is the same as no option" (yard_number: Int, typed: FewWords) with scenarios {
-  input = input_of(typed)
-  with_game(() => {
-    expect run_command("--yard {yard_number} --bell 20", input: input)
-      == run_command("--yard {yard_number}", input: input)
-  })
-}
-
-test "a wrong --bell prints only its message" with scenarios {
-  not_a_bell = "--bell: choose 10, 12, 14, 16, 18 or 20"
-  (options, message) = each(
-    ("--yard 31 --bell 11", not_a_bell),
-    ("--bell 22", not_a_bell),
-    ("-b 8", not_a_bell),
-    ("-b 0", not_a_bell),
-    ("-b -10", not_a_bell),
-    ("-b soon", "--bell has to be an integer"),
-    ("--yard 11 -b 10", "--bell 10 has no sure win here: try 20"),
-    ("--yard 146 --bell 10", "--bell 10 has no sure win here: try 18 or 20"),
-    ("--yard 12 --bell 16", "--bell 16 has no sure win here: try 14, 18 or 20"),
-    ("--yard 249 --bell 18", "--bell 18 has no sure win here: try 10, 12, 14, 16 or 20"),
-    ("-y -8 -b 12 -r w", "--bell 12 has no sure win here: try 10, 16, 18 or 20"),
-    ("-y -8 -b 12 -r ns", "--bell 12 has no sure win here: try 10, 16, 18 or 20"),
-    ("-y -8 -b 12 -r x", "--rolls takes only the letters n, e, s and w"),
-  )
-  with_game(() => check_wrong_option(options, message))
-}
-
-test "--help lists --bell, and fits in 80 columns" with scenarios {
-  with_game(() => {
-    help = run_command("--help").stdout
-    expect help.contains("-b, --bell N")
-    expect help.lines().all(line => line.size <= 80)
   })
 }

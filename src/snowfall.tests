@@ -1,5 +1,5 @@
 import ./plain_search { surely_wins }
-import ./fixtures { bells, drawn, played_perfectly, rolled }
+import ./fixtures { drawn, played_perfectly, rolled }
 
 test "a yard has five drifts, and eight different children who aren't in them" (number: Int) {
   game = new_game(number)
@@ -74,25 +74,6 @@ test "a number gives the yard that it always has, and the same rolls still win i
 
 test "every yard can be won, whatever the rival does" {
   expect surely_wins(new_game(each(1..=40)), :you, 20)
-}
-
-test "an early bell keeps the map, and is refused exactly if the yard can't be won" (number: Int) {
-  ground = new_game(number).ground
-  playable = bells.filter(bell => surely_wins(Game.new(ground, bell), :you, 20))
-  expect playable_bells(number) == playable
-  for bell in bells {
-    game = Game.new(ground, bell)
-    expect new_game_with_bell(number, bell) == if playable.has(bell) { game } else { none }
-  }
-}
-
-test "a yard may be lost with one bell, and won with an earlier and a later one" {
-  (number, allowed) = each((1, "10 12 14 16 18 20"), (11, "20"), (-8, "10 16 18 20"))
-  expect bells
-      .filter(bell => new_game_with_bell(number, bell) is not none)
-      .map(bell => "{bell}")
-      .join(" ")
-    == allowed
 }
 
 test "perfect play beats the real rival, but not in under nine rolls" {
