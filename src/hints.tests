@@ -1,7 +1,10 @@
-import ./game { Bell }
-import ./plain_search { surely_wins }
-import ./snowfall
+import server/scenarios
 import ./fixtures { bells }
+import ./game { Bell }
+import ./main { with_game }
+import ./plain_search { surely_wins }
+import ./sessions { lines_with, refereed, rolls_to_the_end }
+import ./snowfall
 
 fn played(yard_number: Int, rolls: [Direction], bell: Bell = 20) -> History {
   opening = snowfall.new_game_with_bell(yard_number, bell) else panic("it has no sure win")
@@ -66,4 +69,12 @@ test "following hints from the start wins, whichever named roll you take" {
 test "following hints wins with any bell that's allowed" {
   opening = snowfall.new_game_with_bell(each(9..=20), each(bells)) else return
   expect wins_by_every_hint(History.new(opening))
+}
+
+test "a hint costs no turn, and its count of take-backs leads to a sure win" with scenarios {
+  with_game(() => {
+    output = refereed(551, "w\nw\nn\nhint\nu\nu\nhint\n{rolls_to_the_end}")
+    expect lines_with(output, "sure win")[..2]
+      == ["There's no sure win from here. Your last was 2 turns back.", "A sure win lies south."]
+  })
 }

@@ -1,5 +1,8 @@
-import ./game { Ground }
+import server/scenarios
 import ./fixtures { drawn, rolled }
+import ./game { Ground }
+import ./main { with_game }
+import ./sessions { lines_with, refereed, rolls_to_the_end }
 
 fn sample() -> Game { drawn(["", "", "0 0 5", "0 0 9"]) }
 
@@ -45,4 +48,22 @@ test "take-backs retrace the game to its start, in any yard" (
 
   expect history.take_back() is none
   expect history == History.new(Game.new(ground))
+}
+
+test "a game can be taken back to its start, and no further" with scenarios {
+  with_game(() => {
+    output = refereed(551, "w\nw\nn\nu\nu\nu\nu\n{rolls_to_the_end}")
+    expect lines_with(output, "take back") == [
+      "You take back your roll north, and Wren's roll east.",
+      "You take back your roll west, and Wren's roll north.",
+      "You take back your roll west, and Wren's roll south.",
+      "There's nothing to take back.",
+    ]
+  })
+}
+
+test "a finished game stays finished" with scenarios {
+  // Your roll ends the first game, and Wren's ends the second.
+  rolls = each("s\nw\n", "w\ne\n")
+  with_game(() => { expect refereed(1, "{rolls}undo\n") == refereed(1, rolls) })
 }
