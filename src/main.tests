@@ -43,6 +43,15 @@ test "a line that isn't a roll costs no turn, and the numbers are shown again" w
   })
 }
 
+test "a direction may be a word, in any case and with any line ending" with scenarios {
+  with_game(() => {
+    run = run_command("--yard 1", input: "  LEFT \nWest\r\nleft\nup\nnorth")
+    expect (run.exit_code, run.stderr) == (0, "")
+    expect run.stdout == refereed(1, "w\nw\nw\nn\nn\n")
+    expect run.stdout.contains("Your class wins!")
+  })
+}
+
 test "quitting, or the end of the input, leaves with no winner" with scenarios {
   with_game(() => {
     for (input, way_back) in [

@@ -47,6 +47,7 @@ test "a wrong --rolls prints only its message" with scenarios {
   (options, message) = each(
     ("--rolls w", "--rolls needs --yard"),
     ("--yard 1 -r wu", "--rolls takes only the letters n, e, s and w"),
+    ("--yard 11 --bell 10 --rolls x", "--rolls takes only the letters n, e, s and w"),
     ("--yard 1 --rolls wn", "--rolls has a roll that goes straight back"),
     ("--yard 1 --rolls wws", "--rolls has a roll into a wall"),
     ("--yard 1 --rolls wwwnnn", "--rolls has a roll after the end of the game"),

@@ -26,6 +26,27 @@ fn abridged(output: Str) -> Text {
   kept.join("\n")
 }
 
+test "word for word: the introduction" with scenarios {
+  expected = """
+    THE LAST SNOW DAY (yard 8)
+
+    It's your last winter at this school, and there's one snowball for everybody.
+    Your class wants it outside their window. Wren's class wants it outside theirs.
+
+    You and Wren take turns to roll it one square, any way but straight back.
+    It gathers the snow that it rolls onto, and whoever stands there joins the push.
+    Each pusher can move 5 snow. When the ball is too heavy, or the bell rings,
+    it stops for good, and the nearer window wins. Your side is above the dots.
+
+      (@) the ball   ooo the pushers   2 snow   ^8^ a deep drift   _ bare ground
+
+    Type n, e, s or w to roll, or hint, undo, help or quit.
+    """
+  with_game(() => {
+    expect refereed(8, "").starts_with("{expected}\n\n   YOUR WINDOW\n")
+  })
+}
+
 test "word for word: hints at the start, and leaving with a roll standing" with scenarios {
   expected = """
     [board]
@@ -503,5 +524,172 @@ test "word for word: --bell 20 is left out of what's offered" with scenarios {
     output = run_command("--yard 1 --bell 20 --rolls nnss", input: "hint\nq\n").stdout
     expect output == refereed(1, "hint\nq\n", rolls: "nnss")
     expect abridged(output) == expected
+  })
+}
+
+test "word for word: help in mid-game" with scenarios {
+  expected = """
+    [board]
+    Which way? (Pushers: 2, needed: 1)
+
+    You roll it west, through 2 snow. Pushers: 2, needed: 1.
+    Wren rolls it south, through 2 snow. Pushers: 3, needed: 1.
+      Dev puts his sandwich in his pocket and joins the push.
+
+    [board]
+    Which way? (Pushers: 3, needed: 1)
+
+    You and Wren take turns to roll it one square, any way but straight back.
+    It gathers the snow that it rolls onto, and whoever stands there joins the push.
+    Each pusher can move 5 snow. When the ball is too heavy, or the bell rings,
+    it stops for good, and the nearer window wins. Your side is above the dots.
+
+      (@) the ball   ooo the pushers   2 snow   ^8^ a deep drift   _ bare ground
+
+    Type n, e, s or w to roll, or hint, undo, help or quit.
+
+    [board]
+    Which way? (Pushers: 3, needed: 1)
+
+    You and Wren take turns to roll it one square, any way but straight back.
+    It gathers the snow that it rolls onto, and whoever stands there joins the push.
+    Each pusher can move 5 snow. When the ball is too heavy, or the bell rings,
+    it stops for good, and the nearer window wins. Your side is above the dots.
+
+      (@) the ball   ooo the pushers   2 snow   ^8^ a deep drift   _ bare ground
+
+    Type n, e, s or w to roll, or hint, undo, help or quit.
+
+    [board]
+    Which way? (Pushers: 3, needed: 1)
+    You go in to warm your hands. To start this yard again, use --yard 8.
+    To go on from here, use --yard 8 --rolls w.
+    """
+  with_game(() => {
+    run = run_command("--yard 8", input: "w\nhelp\n?\nq\n")
+    expect (run.exit_code, run.stdout) == (0, refereed(8, "w\nhelp\nhelp\nq\n"))
+    expect abridged(run.stdout) == expected
+  })
+}
+
+test "word for word: refused rolls" with scenarios {
+  expected = """
+    [board]
+    Which way? (Pushers: 2, needed: 1)
+
+    You roll it west, through 2 snow. Pushers: 2, needed: 1.
+    Wren rolls it south, through 1 snow. Pushers: 2, needed: 1.
+
+    [board]
+    Which way? (Pushers: 2, needed: 1)
+    It can't go straight back: everyone is standing there.
+    Which way? (Pushers: 2, needed: 1)
+    Type n, e, s or w to roll, or hint, undo, help or quit.
+    Which way? (Pushers: 2, needed: 1)
+
+    You roll it west, through 2 snow. Pushers: 3, needed: 2.
+      Cleo joins the push, and starts giving orders.
+    Wren rolls it south, through 2 snow. Pushers: 4, needed: 2.
+      Kofi wipes his glasses and joins the push.
+    Wren counts on mittened fingers, frowns, and counts again.
+
+    [board]
+    Which way? (Pushers: 4, needed: 2)
+    There's a wall that way.
+    Which way? (Pushers: 4, needed: 2)
+    You go in to warm your hands. To start this yard again, use --yard 1.
+    To go on from here, use --yard 1 --rolls ww.
+    """
+  with_game(() => {
+    expect abridged(refereed(1, "w\nn\n\nw\ns\nq\n")) == expected
+  })
+}
+
+test "word for word: the usual bell rings" with scenarios {
+  expected = """
+    You roll it east, through 1 snow. Pushers: 2, needed: 1.
+    Wren rolls it east, through 2 snow. Pushers: 2, needed: 1.
+
+    You roll it north, through 1 snow. Pushers: 2, needed: 1.
+    Wren rolls it north, through 2 snow. Pushers: 3, needed: 2.
+      Finn joins the push, backward, with his shoulders.
+
+    You roll it west, through 2 snow. Pushers: 3, needed: 2.
+    Wren rolls it south, through 3 snow. Pushers: 3, needed: 3.
+
+    You roll it west, through 1 snow. Pushers: 3, needed: 3.
+    Wren rolls it south, over bare ground. Pushers: 3, needed: 3.
+
+    You roll it west, through 2 snow. Pushers: 3, needed: 3.
+    Wren rolls it south, through 2 snow. Pushers: 4, needed: 4.
+      Dev puts his sandwich in his pocket and joins the push.
+
+    You roll it west, through 2 snow. Pushers: 5, needed: 4.
+      Noor winds her scarf once more and joins the push.
+    Wren rolls it south, through 1 snow. Pushers: 5, needed: 4.
+
+    You roll it west, through 1 snow. Pushers: 6, needed: 5.
+      Lena says that it's babyish, and joins the push.
+    Wren rolls it north, through 2 snow. Pushers: 7, needed: 5.
+      Elif gets up from her snow angel and joins the push.
+    Wren counts on mittened fingers, frowns, and counts again.
+
+    You roll it north, through 1 snow. Pushers: 7, needed: 5.
+    Wren rolls it east, through 1 snow. Pushers: 7, needed: 5.
+    Wren counts on mittened fingers, frowns, and counts again.
+
+    You roll it north, into a drift 6 deep. Pushers: 7, needed: 7.
+    Wren rolls it north, through 2 snow. Pushers: 7, needed: 7.
+    Wren counts on mittened fingers, frowns, and counts again.
+
+    [board]
+    Which way? (Pushers: 7, needed: 7)
+
+    You roll it east, through 2 snow. Pushers: 8, needed: 7.
+      Cleo joins the push, and starts giving orders.
+    Wren rolls it east, through 2 snow. Pushers: 8, needed: 8.
+
+    [board]
+    The bell rings. One by one, the hands come away.
+    It's nearer to your window. Your class wins!
+
+    In February, rain takes the rest of the snow. The ball keeps the handprints:
+    Wren's, Finn's, Dev's, Noor's, Lena's, Elif's, Cleo's, yours.
+    In March, the grass comes up all around it.
+    Finn pats it each morning, when he thinks nobody's looking.
+    Cleo draws up a rota for standing between it and the sun.
+    Wren comes to borrow a ruler most days, and stands a while at the glass.
+    In April it's still there outside your window, gray, and as big as
+    a sleeping dog. Next winter it will be somebody else's yard.
+    """
+  with_game(() => {
+    expect abridged(refereed(8, "e\n", rolls: "enwwwwwnn")) == expected
+  })
+}
+
+test "word for word: an empty --rolls" with scenarios {
+  expected = """
+    [board]
+    Which way? (Pushers: 2, needed: 1)
+
+    You roll it south, through 3 snow. Pushers: 3, needed: 1.
+      Gus was told to stay dry. He joins the push.
+    Wren rolls it east, through 1 snow. Pushers: 3, needed: 1.
+
+    [board]
+    Which way? (Pushers: 3, needed: 1)
+
+    You roll it east, through 1 snow. Pushers: 3, needed: 2.
+    Wren rolls it south, into a drift 6 deep. Pushers: 3, needed: 3.
+
+    [board]
+    Which way? (Pushers: 3, needed: 3)
+    You go in to warm your hands. To start this yard again, use --yard 8.
+    To go on from here, use --yard 8 --rolls se.
+    """
+  with_game(() => {
+    run = run_command("--yard 8 --rolls ''", input: "down\nright\n")
+    expect (run.exit_code, run.stdout) == (0, refereed(8, "s\ne\n"))
+    expect abridged(run.stdout) == expected
   })
 }
