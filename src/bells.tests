@@ -1,17 +1,14 @@
-// Which bells a yard can be played with, and what --bell does.
 import server/scenarios { run_command }
-import ./fixtures { bells }
-import ./game { Game }
+import ./fixtures { six_bells }
 import ./main { with_game }
 import ./plain_search { surely_wins }
 import ./sessions { FewWords, check_wrong_option, input_of, lines_with, refereed }
-import ./snowfall { new_game, new_game_with_bell, playable_bells }
 
 test "an early bell keeps the map, and is refused exactly if the yard can't be won" (number: Int) {
   ground = new_game(number).ground
-  playable = bells.filter(bell => surely_wins(Game.new(ground, bell), :you, 20))
+  playable = six_bells.filter(bell => surely_wins(Game.new(ground, bell), :you, 20))
   expect playable_bells(number) == playable
-  for bell in bells {
+  for bell in six_bells {
     game = Game.new(ground, bell)
     expect new_game_with_bell(number, bell) == if playable.has(bell) { game } else { none }
   }
@@ -19,7 +16,7 @@ test "an early bell keeps the map, and is refused exactly if the yard can't be w
 
 test "a yard may be lost with one bell, and won with an earlier and a later one" {
   (number, allowed) = each((1, "10 12 14 16 18 20"), (11, "20"), (-8, "10 16 18 20"))
-  expect bells
+  expect six_bells
       .filter(bell => new_game_with_bell(number, bell) is not none)
       .map(bell => "{bell}")
       .join(" ")

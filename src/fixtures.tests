@@ -6,7 +6,7 @@ import ./snowfall
 import ./yard { Direction, Square, square_count }
 
 // The tests keep their own list, so that a slip in `game.all_bells` can't hide.
-pub const bells: List<Bell> = [10, 12, 14, 16, 18, 20]
+pub const six_bells: List<Bell> = [10, 12, 14, 16, 18, 20]
 
 // Builds a yard from rows such as "1 2ada 0 9", where a name stands on the depth before it.
 pub fn drawn(rows: [Str], bell: Bell = 20) -> Game {

@@ -1,4 +1,4 @@
-import ./fixtures { bells, drawn, rolled }
+import ./fixtures { drawn, rolled, six_bells }
 
 fn sample() -> Game {
   drawn([
@@ -71,7 +71,7 @@ test "a ball that sticks on the last roll is too heavy, bell or no bell" {
 }
 
 test "the bell rings when it was asked for, and no roll follows it" {
-  bell = each(bells)
+  bell = each(six_bells)
   last_roll = rolled(drawn([], bell), "wnes".repeat(5)[..bell - 1])
   expect (last_roll.rolls_left(), last_roll.ending()) == (1, none)
 

@@ -1,13 +1,13 @@
 import server/scenarios
-import ./fixtures { bells }
+import ./bells
+import ./fixtures { six_bells }
 import ./game { Bell }
 import ./main { with_game }
 import ./plain_search { surely_wins }
 import ./sessions { lines_with, refereed, rolls_to_the_end }
-import ./snowfall
 
 fn played(yard_number: Int, rolls: [Direction], bell: Bell = 20) -> History {
-  opening = snowfall.new_game_with_bell(yard_number, bell) else panic("it has no sure win")
+  opening = bells.new_game_with_bell(yard_number, bell) else panic("it has no sure win")
   History.replay(opening, rolls)
 }
 
@@ -67,7 +67,7 @@ test "following hints from the start wins, whichever named roll you take" {
 }
 
 test "following hints wins with any bell that's allowed" {
-  opening = snowfall.new_game_with_bell(each(9..=20), each(bells)) else return
+  opening = bells.new_game_with_bell(each(9..=20), each(six_bells)) else return
   expect wins_by_every_hint(History.new(opening))
 }
 

@@ -1,6 +1,7 @@
 // The Last Snow Day. Only this module reads or prints.
 import cli
 import io
+import ./bells
 import ./commands
 import ./game { Bell, Game, Refusal, usual_bell }
 import ./hints
@@ -32,8 +33,8 @@ fn main() -> u8 {
   if options.yard is none and not rolls.is_empty() { return wrong_option("--rolls needs --yard") }
 
   yard_number = options.yard else random_yard(options.bell)
-  opening = snowfall.new_game_with_bell(yard_number, options.bell)
-    else return wrong_option(story.refused_bell(options.bell, snowfall.playable_bells(yard_number)))
+  opening = bells.new_game_with_bell(yard_number, options.bell)
+    else return wrong_option(story.refused_bell(options.bell, bells.playable_bells(yard_number)))
 
   // The rolls are all made before any is told, so that a refused one leaves nothing printed.
   history = History.replay(opening, rolls) catch reason { return wrong_option(wrong_roll(reason)) }
@@ -58,7 +59,7 @@ fn random_yard(bell: Bell) -> Int {
 
   loop {
     number = 1 + Random.below(max_random_yard)
-    game = snowfall.new_game_with_bell(number, bell) else continue
+    game = bells.new_game_with_bell(number, bell) else continue
     if not snowfall.can_win_without_thinking(game) { return number }
   }
 }

@@ -1,7 +1,7 @@
 import ./game { Ground }
 import ./plain_search { surely_wins }
 import ./yard { Side }
-import ./fixtures { bells, drawn, rolled }
+import ./fixtures { drawn, rolled, six_bells }
 
 fn check_against_model(game: Game) {
   chosen = plan(game) else return
@@ -74,7 +74,7 @@ test "it agrees with a plain search, in any yard" (ground: Ground, directions: L
 }
 
 test "it agrees with a plain search as the bell comes near" {
-  var game = drawn([], each(bells))
+  var game = drawn([], each(six_bells))
   while plan(game) is some(chosen) {
     check_against_model(game)
     game.roll(chosen.direction)
