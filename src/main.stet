@@ -6,14 +6,11 @@ import ./commands
 import ./game { Bell, Game, Refusal, usual_bell }
 import ./hints
 import ./history { History, after_turn }
-import ./snowfall
+import ./random_yard
 import ./story { Assists }
 import ./thaw
 import ./view
 import ./yard { Direction }
-
-// A yard that's picked for you has a number that's short enough to remember.
-const max_random_yard = 9999
 
 // A board game in which two classes take turns rolling one snowball.
 data Options {
@@ -32,7 +29,7 @@ fn main() -> u8 {
     else return wrong_option("--rolls takes only the letters n, e, s and w")
   if options.yard is none and not rolls.is_empty() { return wrong_option("--rolls needs --yard") }
 
-  yard_number = options.yard else random_yard(options.bell)
+  yard_number = options.yard else random_yard.pick(options.bell)
   opening = bells.new_game_with_bell(yard_number, options.bell)
     else return wrong_option(story.refused_bell(options.bell, bells.playable_bells(yard_number)))
 
@@ -50,18 +47,6 @@ table wrong_roll(reason: Refusal) -> LogLine {
   :wall               => "--rolls has a roll into a wall"
   :pushers_in_the_way => "--rolls has a roll that goes straight back"
   :game_over          => "--rolls has a roll after the end of the game"
-}
-
-// About one yard in seven takes thought with the usual bell. The others can still be asked for by
-// number.
-fn random_yard(bell: Bell) -> Int {
-  claim 1 <= result <= 9999
-
-  loop {
-    number = 1 + Random.below(max_random_yard)
-    game = bells.new_game_with_bell(number, bell) else continue
-    if not snowfall.can_win_without_thinking(game) { return number }
-  }
 }
 
 fn play(yard_number: Int, take history: History) {

@@ -5,6 +5,7 @@ import ./plain_search { surely_wins }
 import ./sessions {
   FewWords, Word, check_bell_is_refused, input_of, lines_with, refereed, rolls_to_the_end,
 }
+import ./snowfall
 
 // Only this file can name main, so the tests of other subjects import this from here.
 pub fn with_game(scene: fn()) { scenarios.run(main, autostart: false, scene) }

@@ -1,7 +1,5 @@
-// The yard that the program picks when you don't ask for one.
 import server/scenarios { run_command }
 import ./fixtures { numbered }
-import ./game { Bell }
 import ./main { with_game }
 import ./plain_players { winners_without_thinking }
 import ./plain_search { surely_wins }

@@ -3,6 +3,7 @@ import random
 import ./children { Child }
 import ./game { Depth, Game, Ground, Patch, start, times_in, usual_bell }
 import ./rival
+import ./thoughtless
 import ./yard { Direction, all_squares, square_count }
 
 pub const min_drift_depth = 6
@@ -65,7 +66,7 @@ fn scatter(edit rng: random.Rng) -> Ground {
 fn is_worth_playing(game: Game) -> Bool {
   not has_opening_trap(game)
     and not rival.can_force_win(game, too_quick)
-    and not wins_by_first_choices(game)
+    and not thoughtless.wins_by_first_choices(game)
     and rival.can_force_win(game, usual_bell)
 }
 
@@ -74,36 +75,4 @@ fn has_opening_trap(game: Game) -> Bool {
   Direction.all.any(
     direction => game.after(direction) is some(next) and rival.can_force_win(next, 3)
   )
-}
-
-// Whether you'd beat the rival by always making the roll that looks best right now, and taking the
-// first of north, east, south and west in a tie. That's only one of the ways to play without
-// thinking.
-fn wins_by_first_choices(opening: Game) -> Bool {
-  var game = opening
-  while rival.plan(game, if game.turn() == :you { 1 } else { rival.lookahead }) is some(plan) {
-    game.roll(plan.direction) catch _ { panic("a planned roll is never refused") }
-  }
-
-  game.winner() == :you
-}
-
-// Whether you could beat the rival by always making a roll that looks best right now, whichever you
-// take in a tie.
-pub fn can_win_without_thinking(game: Game) -> Bool {
-  if game.winner() is some(side) { return side == :you }
-  if game.turn() == :rival {
-    plan = rival.plan(game) else panic("there's a roll to make until the game is over")
-    reply = game.after(plan.direction) else panic("a planned roll is never refused")
-    return can_win_without_thinking(reply)
-  }
-
-  options = Direction.all.filter_map(direction => game.after(direction))
-  best = options.map(next => first_impression(next)).max()
-  options.any(next => first_impression(next) == best and can_win_without_thinking(next))
-}
-
-// How good a roll looks to you, from the game that it leads to. Greater is better.
-fn first_impression(next: Game) -> (Bool, Bool, Int) {
-  (next.winner() == :you, next.winner() != :rival, next.ball.lead(:you))
 }

@@ -1,6 +1,4 @@
-// Which yards can be won without thinking.
 import ./plain_players { thoughtless_roll, winners_without_thinking }
-import ./rival
 import ./snowfall
 
 test "no yard is won by always taking the first of the rolls that look best" {
@@ -15,5 +13,5 @@ test "no yard is won by always taking the first of the rolls that look best" {
 
 test "a yard is only passed over if it can be won without thinking" (number: Int) {
   game = snowfall.new_game(number)
-  expect snowfall.can_win_without_thinking(game) == winners_without_thinking(game).has(:you)
+  expect can_win_without_thinking(game) == winners_without_thinking(game).has(:you)
 }
