@@ -8,8 +8,10 @@ pub const usual_bell = 20
 // You roll first, so the ball starts one step nearer to the rival's window.
 pub const start = Square { column: 3, row: 2 }
 
+pub const min_drift_depth = 6
+pub const max_depth = 9
+
 const starting_weight = 1
-const max_depth = 9
 
 pub type Depth = Int where 0 <= it <= max_depth
 type Snowfall = Int where 0 <= it <= starting_weight + square_count * max_depth
@@ -23,6 +25,11 @@ pub const all_bells: List<Bell> = [10, 12, 14, 16, 18, 20]
 // What lies on one square.
 pub data Patch { snow: Depth = 0, child: Child? = none }
 pub type Ground = [Patch; square_count]
+pub type Cover = bare | snow | drift
+
+pub fn Patch.cover(self) -> Cover {
+  if @snow == 0 { :bare } else if @snow >= min_drift_depth { :drift } else { :snow }
+}
 
 pub type Ending = too_heavy | bell
 pub type Refusal = game_over | wall | pushers_in_the_way

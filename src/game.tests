@@ -10,6 +10,12 @@ fn sample() -> Game {
   ])
 }
 
+test "a square is bare with no snow, and a drift from 6 deep" {
+  expect Patch { snow: 0 }.cover() == :bare
+  expect Patch { snow: each(1..=5) }.cover() == :snow
+  expect Patch { snow: each(6..=9) }.cover() == :drift
+}
+
 test "a roll gathers the snow and the child" {
   game = rolled(sample(), "wn")
   expect game.ball == Square { column: 2, row: 1 }

@@ -1,19 +1,26 @@
 // Turns a yard number into a yard that's worth playing.
+//
+// Players remember yard numbers. Every constant and every random draw here decides which yard a
+// number gives, and so does the rival's play, so none of them may change.
 import random
 import ./children { Child }
-import ./game { Depth, Game, Ground, Patch, start, times_in, usual_bell }
+import ./game {
+  Depth, Game, Ground, Patch, max_depth, min_drift_depth, start, times_in, usual_bell,
+}
 import ./rival
 import ./thoughtless
 import ./yard { Direction, all_squares, square_count }
 
-pub const min_drift_depth = 6
-
 const child_count = 8
 const drift_count = 5
+const drift_depth_count = max_depth - min_drift_depth + 1
 const ordinary_depths: [Depth; 8] = [1, 1, 1, 2, 2, 2, 2, 3]
 
 // A win that can be forced within this many rolls would be over too soon.
 const too_quick = 8
+
+// An opening trap takes two of the rival's rolls, and one of yours between them.
+const trap_rolls = 3
 
 // Most scatterings are thrown away, but one is found within milliseconds.
 pub fn new_game(yard_number: Int) -> Game {
@@ -50,7 +57,7 @@ fn scatter(edit rng: random.Rng) -> Ground {
 
     is_drift = place >= squares.size - drift_count
     snow = if is_drift {
-      min_drift_depth + rng.below(4)
+      min_drift_depth + rng.below(drift_depth_count)
     } else {
       ordinary_depths[rng.below(ordinary_depths.size)]
     }
@@ -61,8 +68,7 @@ fn scatter(edit rng: random.Rng) -> Ground {
   ground
 }
 
-// You can win against any rival, but not at once. This decides which yard a number gives, so any
-// change takes away yards that players remember.
+// You can win against any rival, but not at once.
 fn is_worth_playing(game: Game) -> Bool {
   not has_opening_trap(game)
     and not rival.can_force_win(game, too_quick)
@@ -70,9 +76,9 @@ fn is_worth_playing(game: Game) -> Bool {
     and rival.can_force_win(game, usual_bell)
 }
 
-// Whether some first roll would let the rival win in two rolls of its own, before you'd had a game.
+// Whether some first roll would let the rival win before you'd had a game.
 fn has_opening_trap(game: Game) -> Bool {
   Direction.all.any(
-    direction => game.after(direction) is some(next) and rival.can_force_win(next, 3)
+    direction => game.after(direction) is some(next) and rival.can_force_win(next, trap_rolls)
   )
 }

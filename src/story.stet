@@ -6,7 +6,6 @@ import ./game { Bell, Game, Refusal, snow_per_pusher }
 import ./hints { Hint, last_sure_turn }
 import ./history { History, Turn }
 import ./rival { Outlook }
-import ./snowfall { min_drift_depth }
 import ./view { hands, whose }
 import ./yard { Direction }
 
@@ -62,12 +61,10 @@ fn roll(before: Game, direction: Direction, after: Game) -> Text {
     :rival => "{rival_name} rolls"
   }
 
-  place: Text = if patch.snow == 0 {
-    "over bare ground"
-  } else if patch.snow >= min_drift_depth {
-    "into a drift {patch.snow} deep"
-  } else {
-    "through {patch.snow} snow"
+  place: Text = match patch.cover() {
+    :bare => "over bare ground"
+    :snow => "through {patch.snow} snow"
+    :drift => "into a drift {patch.snow} deep"
   }
 
   var told = "{who} it {direction.name}, {place}. {hands(after)}."

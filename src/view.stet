@@ -1,7 +1,6 @@
 // The map and the numbers that you steer by, as plain text.
 import ./children { rival_name }
 import ./game { Game, snow_per_pusher }
-import ./snowfall { min_drift_depth }
 import ./yard { Direction, Row, Side, Square, height, width }
 
 const cell_width = 9
@@ -70,12 +69,10 @@ fn contents(game: Game, square: Square) -> Text {
   if square == game.came_from and game.ending() is none { return "ooo" }
 
   patch = game.patch(square)
-  snow: Text = if patch.snow == 0 {
-    " _ "
-  } else if patch.snow >= min_drift_depth {
-    "^{patch.snow}^"
-  } else {
-    " {patch.snow} "
+  snow: Text = match patch.cover() {
+    :bare => " _ "
+    :snow => " {patch.snow} "
+    :drift => "^{patch.snow}^"
   }
 
   if patch.child is some(child) { snow + child.first_name() } else { snow }
