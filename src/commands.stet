@@ -1,5 +1,4 @@
-// What you can type at the prompt, or after --rolls.
-import ./game { Bell, usual_bell }
+// What you can type at the prompt.
 import ./yard { Direction }
 
 pub type Command = roll(Direction) | hint | undo | help | quit
@@ -20,44 +19,6 @@ table from_word(word: Str) -> Command? {
   "h" or "help" or "?"     => :help
   "q" or "quit"            => :quit
   else                     => none
-}
-
-// Reads one roll from each of the letters n, e, s and w, in either case. Returns none for any
-// other.
-pub fn parse_rolls(letters: [u8]) -> List<Direction>? {
-  claim (result is none) == letters.any(letter => from_letter(letter) is none)
-  claim if result is some(rolls) {
-    rolls.size == letters.size
-      and every at in 0..rolls.size { from_letter(letters[at]) == rolls[at] }
-  }
-
-  var rolls = List<Direction>()
-  for letter in letters { rolls.push(try from_letter(letter)) }
-  rolls
-}
-
-// The options that start this yard with this bell, and make these rolls.
-pub fn options_for(yard_number: Int, bell: Bell, rolls: [Direction]) -> Text {
-  var options = "--yard {yard_number}"
-  if bell != usual_bell { options += " --bell {bell}" }
-  if not rolls.is_empty() { options += " --rolls {letters_for(rolls)}" }
-  options
-}
-
-fn letters_for(rolls: [Direction]) -> Text {
-  claim parse_rolls(result) == rolls
-
-  var letters = ""
-  for direction in rolls { letters += direction.name[..1] }
-  letters
-}
-
-table from_letter(letter: u8) -> Direction? {
-  'n' or 'N' => :north
-  'e' or 'E' => :east
-  's' or 'S' => :south
-  'w' or 'W' => :west
-  else       => none
 }
 
 test "a direction is read by its name or its first letter" {
@@ -86,12 +47,3 @@ expect parse("Q") == :quit
 expect parse("") is none
 expect parse("nn") is none
 expect parse([0xff, 'n']) is none
-
-expect parse_rolls(each("nesw", "NESW")) == [Direction.north, :east, :south, :west]
-expect parse_rolls("") == []
-expect parse_rolls(each("wu", "w w", " w", "w.", "west!", "north", "é")) is none
-
-expect options_for(1, 20, []) == "--yard 1"
-expect options_for(-5, 20, [:north, :east, :south, :west]) == "--yard -5 --rolls nesw"
-expect options_for(1, 18, []) == "--yard 1 --bell 18"
-expect options_for(31, 10, [:west, :north]) == "--yard 31 --bell 10 --rolls wn"

@@ -1,52 +1,21 @@
 // The Last Snow Day. Only this module reads or prints.
 import cli
 import io
-import ./bells
 import ./commands
-import ./game { Bell, Game, Refusal, usual_bell }
+import ./game { Game }
 import ./hints
 import ./history { History, after_turn }
-import ./random_yard
+import ./options { Options }
 import ./story { Assists }
 import ./thaw
 import ./view
 import ./yard { Direction }
 
-// A board game in which two classes take turns rolling one snowball.
-data Options {
-  yard: Int?,               // play this yard, and not a random one
-  bell: Bell = usual_bell,  // ring the bell after 10, 12, ... 20 rolls
-  rolls: Text = "",         // make these rolls first, each n, e, s or w (needs --yard)
-}
-
-Options is cli.Cli {
-  yard as "-y --yard NUMBER", bell as "-b --bell N", rolls as "-r --rolls LETTERS"
-}
-
 fn main() -> u8 {
-  options = cli.read<Options>("snowday") catch e { return cli.report(e) }
-  rolls = commands.parse_rolls(options.rolls)
-    else return wrong_option("--rolls takes only the letters n, e, s and w")
-  if options.yard is none and not rolls.is_empty() { return wrong_option("--rolls needs --yard") }
-
-  yard_number = options.yard else random_yard.pick(options.bell)
-  opening = bells.new_game_with_bell(yard_number, options.bell)
-    else return wrong_option(story.refused_bell(options.bell, bells.playable_bells(yard_number)))
-
-  // The rolls are all made before any is told, so that a refused one leaves nothing printed.
-  history = History.replay(opening, rolls) catch reason { return wrong_option(wrong_roll(reason)) }
-
+  (yard_number, history) = cli.read<Options>("snowday").set_up() catch e { return cli.report(e) }
   play(yard_number, history) catch e { return io.report(1, "snowday: {e}") }
 
   0
-}
-
-fn wrong_option(message: LogLine) -> u8 { cli.report(cli.invalid("snowday", message)) }
-
-table wrong_roll(reason: Refusal) -> LogLine {
-  :wall               => "--rolls has a roll into a wall"
-  :pushers_in_the_way => "--rolls has a roll that goes straight back"
-  :game_over          => "--rolls has a roll after the end of the game"
 }
 
 fn play(yard_number: Int, take history: History) {

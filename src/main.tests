@@ -1,6 +1,7 @@
 // The prompt, and whole games. These tests run the real main on a simulated machine.
 import server/scenarios { becomes_true, run_command, start_command }
 import ./fixtures { numbered, played_perfectly }
+import ./game { Bell }
 import ./plain_search { surely_wins }
 import ./sessions {
   FewWords, Word, check_bell_is_refused, input_of, lines_with, refereed, rolls_to_the_end,

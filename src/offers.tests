@@ -1,11 +1,11 @@
 // The command lines that are offered when you leave, lose, or win with help.
 import server/scenarios { run_command }
-import ./commands { options_for }
 import ./fixtures { drawn, numbered }
 import ./game { Bell }
 import ./hints { last_sure_turn }
 import ./history { History }
 import ./main { with_game }
+import ./options { options_for }
 import ./plain_search { surely_wins }
 import ./sessions { Word, check_bell_is_refused, input_of, refereed, rolls_to_the_end }
 import ./story { Assists, another_try, leaving, win_it_alone }

@@ -1,10 +1,10 @@
 // What's said as the day goes by.
-import system
 import ./children { rival_name }
-import ./commands { options_for }
 import ./game { Bell, Game, Refusal, snow_per_pusher }
 import ./hints { Hint, last_sure_turn }
 import ./history { History, Turn }
+import ./options { options_for }
+import ./phrases { any_of }
 import ./rival { Outlook }
 import ./view { hands, whose }
 import ./yard { Direction }
@@ -85,31 +85,12 @@ pub table refusal(reason: Refusal) -> Str {
   :game_over          => "The ball has stopped for good."
 }
 
-pub fn refused_bell(bell: Bell, playable: [Bell]) -> LogLine {
-  choices = any_of(playable.map(other => "{other}"))
-  "--bell {bell} has no sure win here: try {system.unquoted_line(choices)}"
-}
-
 pub fn hint(given: Hint) -> Text {
   match given {
     :rolls(directions) => "A sure win lies {any_of(directions.map(way => "{way.name}"))}."
     :turns_back(count) =>
       "There's no sure win from here. Your last was {count.with_noun("turn", "turns")} back."
   }
-}
-
-// Such as "east, south or west".
-fn any_of(choices: [Text]) -> Text {
-  var listed = ""
-  for at, choice in choices {
-    if at > 0 {
-      listed += if at == choices.size - 1 { " or " } else { ", " }
-    }
-
-    listed += choice
-  }
-
-  listed
 }
 
 pub fn take_back(played: Turn) -> Text {
