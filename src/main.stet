@@ -5,7 +5,7 @@ import ./commands
 import ./game { Game }
 import ./hints
 import ./history { History, after_turn }
-import ./options { Options }
+import ./options { Bookmark, Options }
 import ./story { Assists }
 import ./thaw
 import ./view
@@ -28,7 +28,7 @@ fn play(yard_number: Int, take history: History) {
 
   while history.game.ending() is none {
     if not your_turn(edit history, edit assists, edit input) {
-      Console.print(story.leaving(yard_number, history))
+      Console.print(story.leaving(Bookmark.of(yard_number, history)))
       return
     }
   }
@@ -36,9 +36,11 @@ fn play(yard_number: Int, take history: History) {
   game = history.game
   Console.print("\n{view.map(game)}\n{view.numbers(game)}\n\n{story.result(game)}")
   Console.print("\n{thaw.tell(game)}")
+
+  end = Bookmark.of(yard_number, history)
   if game.winner() == :rival {
-    Console.print("\n{story.another_try(yard_number, history)}")
-  } else if story.win_it_alone(yard_number, game.bell, assists) is some(challenge) {
+    Console.print("\n{story.another_try(end, hints.last_sure_turn(history))}")
+  } else if story.win_it_alone(end, assists) is some(challenge) {
     Console.print("\n{challenge}")
   }
 }

@@ -5,11 +5,15 @@ import ./game { Bell }
 import ./hints { last_sure_turn }
 import ./history { History }
 import ./main { with_game }
-import ./options { options_for }
+import ./options { Bookmark }
 import ./plain_search { surely_wins }
 import ./sessions { Word, check_bell_is_refused, input_of, refereed, rolls_to_the_end }
 import ./story { Assists, another_try, leaving, win_it_alone }
 import ./yard { Direction }
+
+fn options_for(yard_number: Int, bell: Bell, rolls: [Direction]) -> Text {
+  Bookmark { yard_number, bell, rolls }.options()
+}
 
 // Each board that was printed, from the top of its map to its numbers' last line.
 fn boards(output: Str) -> List<Text> {
@@ -33,6 +37,11 @@ fn check_offered(told: Str, options: Str) {
 
 // There's one of each width that a number can have, from 1 to 20 columns.
 const yard_numbers: List<Int> = List.filled_by(19, zeros => Int(10).pow(zeros)) + [Int.min_value()]
+
+expect options_for(1, 20, []) == "--yard 1"
+expect options_for(-5, 20, [:north, :east, :south, :west]) == "--yard -5 --rolls nesw"
+expect options_for(1, 18, []) == "--yard 1 --bell 18"
+expect options_for(31, 10, [:west, :north]) == "--yard 31 --bell 10 --rolls wn"
 
 test "a command line that's offered leads to the position that it speaks of" (
   yard_number: Int,
@@ -99,26 +108,28 @@ test "offered options are whole and fit, with any yard number, bell, rolls and c
   }
 
   for number in yard_numbers {
+    here = Bookmark.of(number, history)
     start = options_for(number, bell, [])
-    check_offered(leaving(number, history), start)
-    if win_it_alone(number, bell, Assists { hints, take_backs }) is some(challenge) {
+    check_offered(leaving(here), start)
+    if win_it_alone(here, Assists { hints, take_backs }) is some(challenge) {
       check_offered(challenge, start)
     }
   }
 
   if history.turns.is_empty() { return }
   rolls = history.rolls()
-  sure_rolls = rolls[..last_sure_turn(history)]
+  sure_turn = last_sure_turn(history)
   for number in yard_numbers {
-    check_offered(leaving(number, history), options_for(number, bell, rolls))
-    check_offered(another_try(number, history), options_for(number, bell, sure_rolls))
+    here = Bookmark.of(number, history)
+    check_offered(leaving(here), options_for(number, bell, rolls))
+    check_offered(another_try(here, sure_turn), options_for(number, bell, rolls[..sure_turn]))
   }
 }
 
 test "an offer of 80 columns stays on its line, and one of 81 doesn't" {
   history = History.new(drawn([], bell: 10))
-  expect leaving(99, history).ends_with(", use --yard 99 --bell 10.")
-  expect leaving(100, history).ends_with(", use\n--yard 100 --bell 10.")
+  expect leaving(Bookmark.of(99, history)).ends_with(", use --yard 99 --bell 10.")
+  expect leaving(Bookmark.of(100, history)).ends_with(", use\n--yard 100 --bell 10.")
 }
 
 test "options that don't fit after the words go on the next line" with scenarios {

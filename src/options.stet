@@ -72,11 +72,26 @@ table from_letter(letter: u8) -> Direction? {
   else       => none
 }
 
-// The options that start this yard with this bell, and make these rolls.
-pub fn options_for(yard_number: Int, bell: Bell, rolls: [Direction]) -> Text {
-  var options = "--yard {yard_number}"
-  if bell != usual_bell { options += " --bell {bell}" }
-  if not rolls.is_empty() { options += " --rolls {letters_for(rolls)}" }
+// A point in a game, as a command line can name it. The rolls are yours, from the start.
+pub data Bookmark { yard_number: Int, bell: Bell, rolls: List<Direction> = [] }
+
+// Marks the game as it stands.
+pub fn Bookmark.of(yard_number: Int, history: History) -> Bookmark {
+  Bookmark { yard_number, bell: history.game.bell, rolls: history.rolls() }
+}
+
+// Marks the same game when only this many turns had been played.
+pub fn Bookmark.after_turns(self, count: Int) -> Bookmark {
+  Bookmark { ..self, rolls: @rolls[..count] }
+}
+
+pub fn Bookmark.start(self) -> Bookmark { @after_turns(0) }
+
+// The options that lead here.
+pub fn Bookmark.options(self) -> Text {
+  var options = "--yard {@yard_number}"
+  if @bell != usual_bell { options += " --bell {@bell}" }
+  if not @rolls.is_empty() { options += " --rolls {letters_for(@rolls)}" }
   options
 }
 

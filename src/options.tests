@@ -1,4 +1,4 @@
-// The tests of --bell are in bells.tests, and those of offered options are in offers.tests.
+// The tests of --bell are in bells.tests, and those of bookmarks are in offers.tests.
 import server/scenarios { run_command }
 import ./main { with_game }
 import ./sessions { check_wrong_option, lines_with, refereed, rolls_to_the_end }
@@ -60,8 +60,3 @@ test "a wrong --rolls prints only its message" with scenarios {
   )
   with_game(() => check_wrong_option(options, message))
 }
-
-expect options_for(1, 20, []) == "--yard 1"
-expect options_for(-5, 20, [:north, :east, :south, :west]) == "--yard -5 --rolls nesw"
-expect options_for(1, 18, []) == "--yard 1 --bell 18"
-expect options_for(31, 10, [:west, :north]) == "--yard 31 --bell 10 --rolls wn"

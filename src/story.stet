@@ -1,9 +1,9 @@
 // What's said as the day goes by.
 import ./children { rival_name }
-import ./game { Bell, Game, Refusal, snow_per_pusher }
-import ./hints { Hint, last_sure_turn }
-import ./history { History, Turn }
-import ./options { options_for }
+import ./game { Game, Refusal, snow_per_pusher }
+import ./hints { Hint }
+import ./history { Turn }
+import ./options { Bookmark }
 import ./phrases { any_of }
 import ./rival { Outlook }
 import ./view { hands, whose }
@@ -114,38 +114,29 @@ pub fn result(game: Game) -> Text {
 }
 
 // Keeps the options whole, on a line of their own if they don't fit after the words.
-fn offer(purpose: Str, options: Str) -> Text {
+fn offer(purpose: Str, bookmark: Bookmark) -> Text {
+  options = bookmark.options()
   line = "{purpose}, use {options}."
   if line.size <= max_line_width { line } else { "{purpose}, use\n{options}." }
 }
 
-pub fn leaving(yard_number: Int, history: History) -> Text {
-  bell = history.game.bell
-  var told = offer(
-    "You go in to warm your hands. To start this yard again",
-    options_for(yard_number, bell, []),
-  )
-  if not history.turns.is_empty() {
-    told += "\n" + offer("To go on from here", options_for(yard_number, bell, history.rolls()))
-  }
-
+pub fn leaving(here: Bookmark) -> Text {
+  var told = offer("You go in to warm your hands. To start this yard again", here.start())
+  if not here.rolls.is_empty() { told += "\n" + offer("To go on from here", here) }
   told
 }
 
-pub fn another_try(yard_number: Int, history: History) -> Text {
-  at = last_sure_turn(history)
-  rolls = history.rolls()
+// `last_sure_turn` counts from 0.
+pub fn another_try(end: Bookmark, last_sure_turn: Int) -> Text {
+  slip = end.rolls[last_sure_turn]
   """
-    Your last sure win slipped away on your turn {at + 1}, when you rolled {rolls[at].name}.
-    {offer("To try again from there", options_for(yard_number, history.game.bell, rolls[..at]))}
+    Your last sure win slipped away on your turn {last_sure_turn + 1}, when you rolled {slip.name}.
+    {offer("To try again from there", end.after_turns(last_sure_turn))}
     """
 }
 
 // Returns none if you've won it alone already.
-pub fn win_it_alone(yard_number: Int, bell: Bell, assists: Assists) -> Text? {
+pub fn win_it_alone(end: Bookmark, assists: Assists) -> Text? {
   if assists == Assists {} { return none }
-  offer(
-    "Hints: {assists.hints}, take-backs: {assists.take_backs}. To win it alone",
-    options_for(yard_number, bell, []),
-  )
+  offer("Hints: {assists.hints}, take-backs: {assists.take_backs}. To win it alone", end.start())
 }
