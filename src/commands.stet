@@ -41,9 +41,8 @@ test "an arrow's name rolls the way that it points on the map" {
 expect parse(each("hint", "HINT")) == :hint
 expect parse(each("u", "U", "undo", "Undo")) == :undo
 expect parse(each("h", "help", "HELP", "?")) == :help
-expect parse(each("q", "quit", "Quit")) == :quit
+expect parse(each("q", "Q", "quit", "Quit")) == :quit
 expect parse("  Left\t") == :roll(:west)
-expect parse("Q") == :quit
 expect parse("") is none
 expect parse("nn") is none
 expect parse([0xff, 'n']) is none

@@ -42,19 +42,19 @@ pub type Game {
   pub readonly weight: Int = starting_weight,
   pub readonly came_from: Square? = none,
   pub readonly friends: List<Child> = [],  // in the order that they joined
-  pub readonly rolls: RollCount = 0,
+  pub readonly roll_count: RollCount = 0,  // yours and the rival's
 }
   // No snow is made or lost.
   claim @ground.sum(patch => patch.snow) + @weight == @snowfall
   claim @weight >= starting_weight
-  claim @friends.size <= @rolls
+  claim @friends.size <= @roll_count
 
   // No roll follows the bell.
-  claim @rolls <= @bell
+  claim @roll_count <= @bell
 
 pub fn Game.new(ground: Ground, bell: Bell = usual_bell) -> Game {
   claim result.ground == ground and result.bell == bell
-  claim result.rolls == 0 and result.ending() is none
+  claim result.roll_count == 0 and result.ending() is none
   claim result.friends.is_empty() and result.came_from is none
 
   // You go first, with a ball that weighs 1 and is a step nearer to the rival's window.
@@ -81,19 +81,19 @@ pub fn Game.pushers_needed(self) -> Int {
   @weight.ceil_div(snow_per_pusher)
 }
 
-pub fn Game.rolls_left(self) -> Int { @bell - @rolls }
+pub fn Game.rolls_left(self) -> Int { @bell - @roll_count }
 
 pub fn Game.turn(self) -> Side {
-  if @rolls % 2 == 0 { :you } else { :rival }
+  if @roll_count % 2 == 0 { :you } else { :rival }
 }
 
 // Returns none while the game goes on.
 pub fn Game.ending(self) -> Ending? {
   claim (result == :too_heavy) == (@weight > @pushers() * snow_per_pusher)
-  claim (result is none) == (@pushers() >= @pushers_needed() and @rolls < @bell)
+  claim (result is none) == (@pushers() >= @pushers_needed() and @roll_count < @bell)
 
   if @pushers() < @pushers_needed() { return :too_heavy }
-  if @rolls == @bell { return :bell }
+  if @roll_count == @bell { return :bell }
   none
 }
 
@@ -111,7 +111,7 @@ pub fn Game.roll(edit self, direction: Direction) {
   claim never panics
   claim succeeds
     == (old @pushers() >= old @pushers_needed()
-      and old @rolls < old @bell
+      and old @roll_count < old @bell
       and old @ball.neighbor(direction) is not none
       and old @ball.neighbor(direction) != old @came_from)
   claim if fails { identical(self, old self) }
@@ -121,7 +121,7 @@ pub fn Game.roll(edit self, direction: Direction) {
   claim if succeeds {
     @ball == old @ball.neighbor(direction)
       and @came_from == old @ball
-      and @rolls == old @rolls + 1
+      and @roll_count == old @roll_count + 1
       and @turn() != old @turn()
   }
 
@@ -151,14 +151,16 @@ pub fn Game.roll(edit self, direction: Direction) {
   if gathered.child is some(child) { @friends.push(child) }
   @came_from = @ball
   @ball = next
-  @rolls += 1
+  @roll_count += 1
 }
 
 // The game as it would be after this roll, or none if the roll would be refused.
 pub fn Game.after(self, direction: Direction) -> Game? {
   claim never panics
   claim if result is some(next) {
-    next.ball == @ball.neighbor(direction) and next.rolls == @rolls + 1 and next.bell == @bell
+    next.ball == @ball.neighbor(direction)
+      and next.roll_count == @roll_count + 1
+      and next.bell == @bell
   }
 
   var next = self
@@ -228,7 +230,7 @@ pub proof fn moves_exactly_with_enough_pushers(
   spec weight = 1 + ground.sum(patch => patch.snow) - game.ground.sum(patch => patch.snow)
   claim game.weight == weight
   claim Direction.all.any(direction => game.after(direction) is not none)
-    == (weight <= 5 * pushers and game.rolls < bell)
+    == (weight <= 5 * pushers and game.roll_count < bell)
 
   pushers_are_counted(ground, bell, directions)
   enough_pushers_can_always_roll(game)  // Walls never stop it, so only the numbers matter.

@@ -72,7 +72,7 @@ test "the bell ends a game that goes in circles" {
 
 test "a ball that sticks on the last roll is too heavy, bell or no bell" {
   game = rolled(drawn(["0 0 0 9", "0 0 1"]), "wnes".repeat(4) + "wnen")
-  expect game.rolls == 20
+  expect game.roll_count == 20
   expect game.ending() == :too_heavy
 }
 

@@ -7,7 +7,9 @@ import ./yard { Direction }
 pub type Hint = rolls(List<Direction>) | turns_back(Int)
 
 // Whether you can win whatever the rival does, looking all the way to the bell.
-pub spec fn is_sure_win(game: Game) -> Bool { rival.can_win(game, :you, game.bell - game.rolls) }
+pub spec fn is_sure_win(game: Game) -> Bool {
+  rival.can_win(game, :you, game.bell - game.roll_count)
+}
 
 fn has_sure_win(game: Game) -> Bool {
   claim result == is_sure_win(game)

@@ -35,9 +35,10 @@ pub type History {
 
   // The bell stays where it was set, and each turn that stands has brought it two rolls nearer.
   claim @game.bell == @opening.bell
-  claim @game.ending() is not none or @game.rolls == @opening.rolls + 2 * @turns.size
+  claim @game.ending() is not none or @game.roll_count == @opening.roll_count + 2 * @turns.size
   claim every at in 0..@turns.size {
-    @turns[at].before.bell == @opening.bell and @turns[at].before.rolls == @opening.rolls + 2 * at
+    @turns[at].before.bell == @opening.bell
+      and @turns[at].before.roll_count == @opening.roll_count + 2 * at
   }
 
   // Your rolls that stand lead to the game as it is, and the earlier ones to each turn's start.
@@ -59,13 +60,13 @@ pub fn History.replay(opening: Game, rolls: [Direction]) -> History {
   claim succeeds == (position(opening, rolls) is not none)
   claim if succeeds {
     result.opening == opening
-      and result.rolls() == rolls
+      and result.your_rolls() == rolls
       and result.game == position(opening, rolls)
   }
 
   var history = History.new(opening)
   for at, direction in rolls {
-    invariant history.opening == opening and history.rolls() == rolls[..at]
+    invariant history.opening == opening and history.your_rolls() == rolls[..at]
 
     proof a_refusal_is_final(opening, rolls, at + 1)
     _ = history.roll(direction)
@@ -82,7 +83,7 @@ proof fn a_refusal_is_final(opening: Game, rolls: [Direction], count: Int) {
 }
 
 // Your rolls that stand, in order.
-pub fn History.rolls(self) -> List<Direction> { @turns.map(turn => turn.direction) }
+pub fn History.your_rolls(self) -> List<Direction> { @turns.map(turn => turn.direction) }
 
 // Makes your roll, and then the rival's unless the game is over.
 pub fn History.roll(edit self, direction: Direction) -> Turn {
@@ -122,7 +123,8 @@ pub fn History.take_back(edit self) -> Turn? {
   turn
 }
 
-// Whatever the roll, taking it back leaves no trace in the game or in its history.
+// Nothing calls this. It's here for its claim, which proves that whatever the roll, taking it back
+// leaves no trace in the game or in its history.
 pub fn a_take_back_leaves_no_trace(history: History, direction: Direction) -> Bool {
   claim result
 

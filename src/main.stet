@@ -23,7 +23,7 @@ fn play(yard_number: Int, take history: History) {
   proved require hints.is_sure_win(history.opening)
 
   var input = io.stdin(), assists = Assists {}
-  Console.print(story.opening(yard_number))
+  Console.print(story.introduction(yard_number))
   for turn in history.turns { Console.print("\n{story.turn(turn)}") }
 
   while history.game.ending() is none {

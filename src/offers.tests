@@ -117,7 +117,7 @@ test "offered options are whole and fit, with any yard number, bell, rolls and c
   }
 
   if history.turns.is_empty() { return }
-  rolls = history.rolls()
+  rolls = history.your_rolls()
   sure_turn = last_sure_turn(history)
   for number in yard_numbers {
     here = Bookmark.of(number, history)

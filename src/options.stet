@@ -77,7 +77,7 @@ pub data Bookmark { yard_number: Int, bell: Bell, rolls: List<Direction> = [] }
 
 // Marks the game as it stands.
 pub fn Bookmark.of(yard_number: Int, history: History) -> Bookmark {
-  Bookmark { yard_number, bell: history.game.bell, rolls: history.rolls() }
+  Bookmark { yard_number, bell: history.game.bell, rolls: history.your_rolls() }
 }
 
 // Marks the same game when only this many turns had been played.

@@ -79,7 +79,7 @@ test "every yard can be won, whatever the rival does" {
 test "perfect play beats the real rival, but not in under nine rolls" {
   (game, _) = played_perfectly(new_game(each(1..=40)))
   expect game.winner() == :you
-  expect game.rolls >= 9
+  expect game.roll_count >= 9
 }
 
 test "no first roll loses within four rolls, if your second is careful" {

@@ -17,7 +17,7 @@ const max_line_width = 80
 // How often you were helped. A take-back lowers neither count.
 pub data Assists { hints: Int = 0, take_backs: Int = 0 }
 
-pub fn opening(yard_number: Int) -> Text {
+pub fn introduction(yard_number: Int) -> Text {
   """
     THE LAST SNOW DAY (yard {yard_number})
 

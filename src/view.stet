@@ -79,7 +79,7 @@ fn contents(game: Game, square: Square) -> Text {
 }
 
 pub fn numbers(game: Game) -> Text {
-  claim result.ends_with("Rolls until the bell: {game.bell - game.rolls}.")
+  claim result.ends_with("Rolls until the bell: {game.bell - game.roll_count}.")
 
   strength = game.pushers() * snow_per_pusher
   yours = game.ball.steps_to(Side.you.window())
