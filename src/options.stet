@@ -22,7 +22,10 @@ pub Options is cli.Cli {
 
 // Returns the yard's number, and the game once any rolls have been made. They're all made before
 // any is told, so that a refused one leaves nothing printed.
-pub fn Options.set_up(self) -> (Int, History) {
+//
+// This is inline for speed. Returning a History to main moved the search's stack, and hints then
+// took a tenth longer.
+pub inline fn Options.set_up(self) -> (Int, History) {
   claim if succeeds { hints.is_sure_win(result.1.opening) }
 
   rolls = parse_rolls(@rolls) else fail wrong_option("--rolls takes only the letters n, e, s and w")
