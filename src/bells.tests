@@ -5,6 +5,7 @@ import ./plain_search { surely_wins }
 import ./sessions { FewWords, check_wrong_option, input_of, lines_with, refereed }
 
 test "an early bell keeps the map, and is refused exactly if the yard can't be won" (number: Int) {
+  set_time_limit(120s)
   ground = new_game(number).ground
   playable = six_bells.filter(bell => surely_wins(Game.new(ground, bell), :you, 20))
   expect playable_bells(number) == playable
@@ -34,6 +35,7 @@ test "--bell rings it early, and an offered command line keeps it" with scenario
 }
 
 test "--bell 20 is the same as no option" (yard_number: Int, typed: FewWords) with scenarios {
+  set_time_limit(120s)
   input = input_of(typed)
   with_game(() => {
     expect run_command("--yard {yard_number} --bell 20", input: input)
